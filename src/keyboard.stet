@@ -1,0 +1,46 @@
+// The terminal's keys, and the presses that are left in its letters.
+
+pub type Letter = u8 where 'a' <= it <= 'z'
+
+// The keys that still work. Only the letters wear out.
+pub type Key =
+  | letter(Letter)
+  | erase  // Takes the last letter off the search.
+  | fetch  // Fetches the one item that matches the search.
+  | open   // Opens the one department that matches the search.
+  | back   // Returns to the whole stockroom, with an empty search.
+
+// What a sequence of keys costs, whether it's the player's or the known solution's.
+pub fn count_presses(keys: [Key]) -> Size { keys.count(key => key is :letter(_)) }
+
+// The keys that type a word of lower-case letters.
+pub fn spell(word: [u8]) -> List<Key> { word.map(byte => Key.letter(Letter(byte))) }
+
+// "A few presses": no letter has more than this.
+pub const max_presses = 3
+
+pub type Presses = Int where 0 <= it <= max_presses
+
+pub data Keyboard { presses: [Presses; 26] }
+
+pub fn Keyboard.new(in_each_letter: Presses) -> Keyboard {
+  Keyboard { presses: [in_each_letter; 26] }
+}
+
+pub fn Keyboard.left(self, letter: Letter) -> Presses { @presses[letter - 'a'] }
+
+pub fn Keyboard.set(edit self, letter: Letter, presses: Presses) {
+  claim every other: Letter {
+    @left(other) == if other == letter { presses } else { (old self).left(other) }
+  }
+
+  @presses[letter - 'a'] = presses
+}
+
+// Whether every letter would last to the end of these keys.
+pub fn Keyboard.can_type(self, keys: [Key]) -> Bool {
+  keys.all(key => match key {
+    :letter(letter) => keys.count(other => other == key) <= @left(letter)
+    else => true
+  })
+}
