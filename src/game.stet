@@ -1,0 +1,120 @@
+// One attempt at a round: what each key does to the search, the shelves and the keyboard.
+import ./keyboard { Key, Keyboard, Letter, count_presses }
+import ./stockroom { Item, Listing, Stockroom }
+
+pub type Game {
+  pub readonly room: Stockroom,
+  pub readonly keyboard: Keyboard,
+  pub readonly first_keyboard: Keyboard,
+  pub readonly listing: Listing = :everything,
+  pub readonly search: List<u8> = [],
+  // Each key that wasn't refused, oldest first.
+  pub readonly history: List<Key> = [],
+}
+  // Each letter has lost exactly the presses that were typed with it, whatever has been erased.
+  claim every letter: Letter {
+    @keyboard.left(letter) + @history.count(key => key == :letter(letter))
+      == @first_keyboard.left(letter)
+  }
+
+// Why a key did nothing.
+pub type Refusal =
+  | worn_out(Letter)
+  | no_item
+  | several_items
+  | not_ordered(Text)
+  | no_department
+  | several_departments
+
+pub fn Game.new(take room: Stockroom, worn: Keyboard) -> Game {
+  Game { room, keyboard: worn, first_keyboard: worn }
+}
+
+pub fn Game.is_won(self) -> Bool { not @room.items.any(item => item.status is :ordered) }
+
+pub fn Game.presses(self) -> Size { count_presses(@history) }
+
+// The rule for fetching in the spec's words. It shares no code with the search.
+spec fn is_sole_match(game: Game, position: Int) -> Bool {
+  every at in 0..game.room.items.size {
+    item = game.room.items[at]
+    is_listed = item.status != :fetched
+      and (game.listing is :everything or game.listing == :department(item.department))
+    (is_listed and item.name.bytes.contains(game.search)) == (at == position)
+  }
+}
+
+pub fn Game.press(edit self, key: Key) {
+  // A refused key changes nothing.
+  claim if fails { identical(self, old self) }
+
+  // An item is fetched exactly when it's on order and is the sole match at the fetch key. Nothing
+  // else ever happens to one.
+  claim @room.items.size == old @room.items.size
+  claim every at in 0..@room.items.size {
+    item = (old @room.items)[at]
+    is_due = key is :fetch and item.status is :ordered and is_sole_match(old self, at)
+    @room.items[at] == if is_due { Item { ..item, status: :fetched } } else { item }
+  }
+
+  // A letter is typed exactly when it has a press left, and the search grows in no other way.
+  claim if key is :letter(letter) {
+    succeeds == ((old @keyboard).left(letter) > 0) and (fails or @search == old @search + [letter])
+  } else {
+    (old @search).starts_with(@search)
+  }
+
+  // No key gives a press back, and none goes unrecorded.
+  claim every letter: Letter { @keyboard.left(letter) <= (old @keyboard).left(letter) }
+  claim @first_keyboard == old @first_keyboard
+  claim if succeeds { @history == old @history + [key] }
+
+  match key {
+    :letter(letter) => {
+      left = @keyboard.left(letter)
+      if left == 0 { fail Refusal.worn_out(letter) }
+      @keyboard.set(letter, left - 1)
+      @search.push(letter)
+    }
+    :erase => _ = @search.pop()
+    :fetch => {
+      at = @order_to_fetch()
+      @room.items[at].status = :fetched
+      @search.clear()
+    }
+    :open => {
+      @listing = :department(@department_to_open())
+      @search.clear()
+    }
+    :back => {
+      @listing = :everything
+      @search.clear()
+    }
+  }
+
+  @history.push(key)
+}
+
+// Stops at the first key that's refused.
+pub fn Game.press_all(edit self, keys: [Key]) {
+  for key in keys { @press(key) }
+}
+
+// The position of the item that the fetch key would fetch now.
+pub fn Game.order_to_fetch(self) -> Size {
+  match @room.find_item(@listing, @search) {
+    :nothing => fail Refusal.no_item
+    :several => fail Refusal.several_items
+    :sole(at) if @room.items[at].status is :ordered => at
+    :sole(at) => fail Refusal.not_ordered(@room.items[at].name)
+  }
+}
+
+// The department that the open key would open now.
+pub fn Game.department_to_open(self) -> Text {
+  match @room.find_department(@search) {
+    :nothing => fail Refusal.no_department
+    :several => fail Refusal.several_departments
+    :sole(at) => @room.departments[at]
+  }
+}
