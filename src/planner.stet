@@ -1,0 +1,50 @@
+// Plans the sequence of keys that a round is built around. It's short, but not always the shortest.
+import random { Rng }
+import ./game { Game }
+import ./keyboard { Key, Keyboard, count_presses, max_presses }
+import ./routes { routes_to }
+import ./stockroom { Stockroom }
+
+const tries_per_department = 6
+
+// Fills every order, a department at a time, on a keyboard that's as good as they come. Returns
+// none if it finds no way, as when an order's name is part of another on its own shelf.
+pub fn plan_solution(edit rng: Rng, room: Stockroom) -> List<Key>? {
+  var game = Game.new(room, Keyboard.new(max_presses)), departments = room.departments
+  rng.shuffle(edit departments)
+  for department in departments {
+    var orders = room.open_orders().filter(at => room.items[at].department == department)
+    var tries = List<Game>()
+    for number in 0..tries_per_department {
+      rng.shuffle(edit orders)
+      opens_first = number % 2 == 0
+      if fill(edit rng, game, orders, opens_first) is some(done) { tries.push(done) }
+    }
+
+    game = try tries.min_by(done => effort(done.history))
+  }
+
+  game.history
+}
+
+// Fills these orders in turn, each by its easiest route. Opening a department may only pay off over
+// several orders, so `opens_first` insists on it.
+fn fill(edit rng: Rng, start: Game, orders: [Size], opens_first: Bool) -> Game? {
+  var game = start
+  for number, order in orders {
+    var choices = routes_to(game, order)
+    if opens_first and number == 0 { choices.retain(route => route.has(:open)) }
+    rng.shuffle(edit choices)
+    route = try choices.min_by(route => effort(game.history + route))
+    game.press_all(route) catch _ { panic("a route was refused") }
+  }
+
+  game
+}
+
+// The fewest presses come first, and then the fewest on letters that are used again. Every letter
+// gets one press anyway, so a solution that's spread out leaves the player less to spare.
+fn effort(keys: [Key]) -> (Size, Size) {
+  repeats = keys.count(key => key is :letter(_) and keys.count(other => other == key) > 1)
+  (count_presses(keys), repeats)
+}
