@@ -2,7 +2,7 @@
 import random { Rng }
 import ./game { Game }
 import ./keyboard { Key, Keyboard, count_presses, max_presses }
-import ./routes { routes_to }
+import ./routes { follow, routes_to }
 import ./stockroom { Stockroom }
 
 const tries_per_department = 6
@@ -35,8 +35,8 @@ fn fill(edit rng: Rng, start: Game, orders: [Size], opens_first: Bool) -> Game? 
     var choices = routes_to(game, order)
     if opens_first and number == 0 { choices.retain(route => route.has(:open)) }
     rng.shuffle(edit choices)
-    route = try choices.min_by(route => effort(game.history + route))
-    game.press_all(route) catch _ { panic("a route was refused") }
+    route = try choices.min_by(route => effort(copy game.history + route))
+    follow(edit game, route)
   }
 
   game

@@ -58,6 +58,11 @@ pub fn routes_to(game: Game, order: Size) -> List<List<Key>> {
   routes
 }
 
+// Presses the keys of a route that `routes_to` has just found for this game.
+pub fn follow(edit game: Game, route: [Key]) {
+  game.press_all(route) catch _ { panic("a route was refused") }
+}
+
 // Whether there are orders left, and none of them can be filled.
 pub fn is_stuck(game: Game) -> Bool {
   not game.is_won() and game.room.open_orders().all(order => routes_to(game, order).is_empty())

@@ -1,0 +1,96 @@
+// Generates rounds. The solution is planned first, and the keyboard is then worn down to fit it.
+import random { Rng }
+import ./catalog { deal_stockroom }
+import ./game { Game }
+import ./keyboard { Key, Keyboard, Letter, Presses, count_presses, max_presses }
+import ./planner { plan_solution }
+import ./routes { follow, routes_to }
+import ./stockroom { Stockroom }
+
+pub const top_level = 5
+
+pub type Level = Int where 1 <= it <= top_level
+
+data Difficulty { departments: Size, shelf_size: Size, orders: Size, spare_presses: Size }
+
+table difficulty_of(level: Level) -> Difficulty {
+  1 => Difficulty { departments: 3, shelf_size: 8, orders: 5, spare_presses: 6 }
+  2 => Difficulty { departments: 4, shelf_size: 8, orders: 7, spare_presses: 5 }
+  3 => Difficulty { departments: 4, shelf_size: 10, orders: 8, spare_presses: 3 }
+  4 => Difficulty { departments: 5, shelf_size: 10, orders: 10, spare_presses: 3 }
+  5 => Difficulty { departments: 5, shelf_size: 12, orders: 12, spare_presses: 2 }
+}
+
+pub type Round {
+  pub readonly number: u32,
+  pub readonly level: Level,
+  pub readonly start: Game,
+  pub readonly solution: List<Key>,
+}
+  // Every round can be won.
+  claim is_solution(@start, @solution)
+
+fn is_solution(start: Game, keys: [Key]) -> Bool {
+  var game = start
+  game.press_all(keys) catch _ { return false }
+  game.is_won()
+}
+
+// Deals until a deal has a solution and needs some thought. The same number and level always give
+// the same round.
+pub fn Round.new(number: u32, level: Level) -> Round {
+  difficulty = difficulty_of(level)
+  var rng = random.stream(number, level)
+  loop {
+    room = deal_orders(edit rng, difficulty)
+    solution = plan_solution(edit rng, room) else continue
+    var worn = keyboard_for(solution)
+    add_spare_presses(edit rng, edit worn, room, difficulty.spare_presses)
+
+    start = Game.new(room, worn)
+    if not punishes_haste(start) { continue }
+    if not is_solution(start, solution) { panic("the plan doesn't win its own round") }
+    return Round { number, level, start, solution }
+  }
+}
+
+fn deal_orders(edit rng: Rng, difficulty: Difficulty) -> Stockroom {
+  var room = deal_stockroom(edit rng, difficulty.departments, difficulty.shelf_size)
+  positions = List.filled_by(room.items.size, at => at)
+  for at in rng.sample(positions, difficulty.orders) { room.items[at].status = :ordered }
+  room
+}
+
+// Each letter has the presses that the solution needs. One that it doesn't use still has one, so
+// that the keyboard doesn't give the solution away.
+fn keyboard_for(solution: [Key]) -> Keyboard {
+  var worn = Keyboard.new(1)
+  for key in solution {
+    if key is :letter(letter) {
+      worn.set(letter, Presses(solution.count(other => other == key)))
+    }
+  }
+
+  worn
+}
+
+// Spare presses go to letters in the orders' names, where they're of some use.
+fn add_spare_presses(edit rng: Rng, edit worn: Keyboard, room: Stockroom, most: Size) {
+  letters = room.open_orders().flat_map(at => room.items[at].name.bytes.map(byte => Letter(byte)))
+  for letter in rng.sample(letters, most) {
+    if worn.left(letter) < max_presses { worn.set(letter, worn.left(letter) + 1) }
+  }
+}
+
+// Whether a player gets stuck by always taking the cheapest order that's left, by its shortest
+// route.
+fn punishes_haste(start: Game) -> Bool {
+  var game = start
+  while not game.is_won() {
+    choices = game.room.open_orders().flat_map(order => routes_to(game, order))
+    cheapest = choices.min_by(route => count_presses(route)) else return true
+    follow(edit game, cheapest)
+  }
+
+  false
+}

@@ -1,0 +1,71 @@
+import ./samples { keys, small_game }
+
+// Plays a round's solution by the spec's words, with none of the game's own rules.
+fn check_solution(round: Round) {
+  var presses = round.start.keyboard.presses, search = "", department = ""
+  var shelves = round.start.room.items
+  for key in round.solution {
+    match key {
+      :letter(letter) => {
+        expect presses[letter - 'a'] > 0
+        presses[letter - 'a'] -= 1
+        search.push(letter)
+        continue
+      }
+      :erase => panic("the solution wastes a letter")
+      :back => department = ""
+      :open => {
+        names = round.start.room.departments.filter(name => name.contains(search))
+        expect names.size == 1
+        department = names[0]
+      }
+      :fetch => {
+        found = shelves.filter(
+          item => (department == "" or item.department == department) and item.name.contains(search)
+        )
+        expect found.size == 1 and found[0].status is :ordered
+        shelves.retain(item => item != found[0])
+      }
+    }
+
+    search = ""
+  }
+
+  expect shelves.all(item => item.status is :stocked)
+}
+
+test "a round has its orders, a few presses in every letter, and a solution" {
+  level = Level(each(1..=top_level))
+  for number in 0..40 {
+    round = Round.new(u32(number), level)
+    expect round.start.room.open_orders().size == [5, 7, 8, 10, 12][level - 1]
+    expect round.start.keyboard.presses.all(left => 1 <= left <= 3)
+    expect round.start.history.is_empty() and punishes_haste(round.start)
+    check_solution(round)
+  }
+}
+
+test "any number gives a round that can be won" (number: u32, level: Level) {
+  check_solution(Round.new(number, level))
+}
+
+test "a round's number and level bring it back" {
+  expect Round.new(7, 3) == Round.new(7, 3)
+  expect Round.new(7, 3).start != Round.new(8, 3).start
+}
+
+test "keys aren't a solution if they leave an order, or overuse a letter" {
+  expect is_solution(small_game("gpcsa"), keys("g>p!^c!sa!"))
+  expect not is_solution(small_game("gpcsa"), keys("g>p!^c!"))
+  expect not is_solution(small_game("gpcsa"), keys("g>p!^ac!sa!"))
+}
+
+test "haste is punished only where the letters run out" {
+  expect not punishes_haste(small_game("gpcsa"))
+
+  // The hacksaw is cheapest as "ac" or "ck". Taking "ac" leaves the saw without its a.
+  var room = small_game("").room
+  room.items[4].name = "cloche"
+  start = Game.new(room, small_game("gpacks").keyboard)
+  expect is_solution(start, keys("ck!sa!g>p!")) and punishes_haste(start)
+}
