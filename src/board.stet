@@ -3,7 +3,7 @@ import extra/term_ui as ui
 import extra/tui { Run, Style }
 import ./app { App, Notice }
 import ./game { Game, Refusal }
-import ./keyboard { Letter, max_presses }
+import ./keyboard { Letter, keycap, max_presses }
 import ./routes { is_stuck }
 import ./stockroom { Item }
 import ./styles { run }
@@ -91,7 +91,7 @@ fn prompt(game: Game) {
 
 fn status(app: App) -> Run {
   if is_stuck(app.game) {
-    return run("No order can be reached with the keys that are left.", styles.bad)
+    return run("No order can be reached now. ^R starts again, and ^G shows a solution.", styles.bad)
   }
 
   if app.notice is some(notice) { describe(notice) } else { outlook(app.game) }
@@ -123,10 +123,10 @@ fn outlook(game: Game) -> Run {
     return run("{count.with_noun("item", "items")}. Type any part of a name.", styles.faded)
   }
 
-  order = game.order_to_fetch() catch _ { none }
+  order = game.order_in_reach()
   department = game.department_to_open() catch _ { none }
   var text = "{count.with_noun("match", "matches")}."
-  if order is some(at) { text.add(" Enter fetches the {game.room.items[at].name}.") }
+  if order is some(name) { text.add(" Enter fetches the {name}.") }
   if department is some(name) { text.add(" Tab opens {name.upper_ascii()}.") }
   run(text, if order is none { styles.plain } else { styles.good })
 }
@@ -150,5 +150,3 @@ table wear_style(presses_left: Int) -> Style {
   1    => styles.caution
   else => styles.good
 }
-
-fn keycap(letter: Letter) -> Char { Char(letter - 'a' + 'A') }

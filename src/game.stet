@@ -101,13 +101,19 @@ pub fn Game.press_all(edit self, keys: [Key]) {
 }
 
 // The position of the item that the fetch key would fetch now.
-pub fn Game.order_to_fetch(self) -> Size {
+fn Game.order_to_fetch(self) -> Size {
   match @room.find_item(@listing, @search) {
     :nothing => fail Refusal.no_item
     :several => fail Refusal.several_items
     :sole(at) if @room.items[at].status is :ordered => at
     :sole(at) => fail Refusal.not_ordered(@room.items[at].name)
   }
+}
+
+// The name of that item, if there is one.
+pub fn Game.order_in_reach(self) -> Text? {
+  at = @order_to_fetch() catch _ { return none }
+  @room.items[at].name
 }
 
 // The department that the open key would open now.

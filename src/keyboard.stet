@@ -2,6 +2,8 @@
 
 pub type Letter = u8 where 'a' <= it <= 'z'
 
+pub fn keycap(letter: Letter) -> Char { Char(letter - 'a' + 'A') }
+
 // The keys that still work. Only the letters wear out.
 pub type Key =
   | letter(Letter)

@@ -4,6 +4,7 @@ import extra/tui
 import ./app { App }
 import ./board
 import ./keyboard { Key, Letter, count_presses }
+import ./report
 import ./round { top_level }
 import ./styles
 
@@ -19,7 +20,10 @@ pub fn show(edit app: App) {
       ui.text("Make the window at least {min_columns} by {min_rows} to see the stockroom.")
     } else {
       title_bar(app)
-      play(edit app)
+      match app.screen {
+        :board => play(edit app)
+        :report => review(edit app)
+      }
     }
 
     if ui.is_pressed(:char('q'), mods: :ctrl) { ui.quit() }
@@ -48,6 +52,7 @@ fn play(edit app: App) {
   })
 
   if ui.is_pressed(:char('r'), mods: :ctrl) { app.restart() }
+  if ui.is_pressed(:char('g'), mods: :ctrl) { app.end_round() }
 
   board.show(app)
   key_help([
@@ -55,8 +60,17 @@ fn play(edit app: App) {
     ("Tab", "open"),
     ("Esc", "back"),
     ("^R", "restart"),
+    ("^G", "give up"),
     ("^Q", "quit"),
   ])
+}
+
+// No letter does anything here, and nor does Enter, so one key too many can't skip the comparison.
+fn review(edit app: App) {
+  report.show(app.round, app.game)
+  key_help([("Space", "next round"), ("^R", "play this one again"), ("^Q", "quit")])
+  if ui.is_pressed(:char(' ')) { app.next_round() }
+  if ui.is_pressed(:char('r'), mods: :ctrl) { app.restart() }
 }
 
 fn game_key(event: tui.Event) -> Key? {

@@ -84,3 +84,47 @@ test "a screen of any size can be drawn" (columns: u8, rows: u8) {
   var app = App.new(Round.new(1, 1))
   _ = type_into(edit app, "e", (Int(columns), Int(rows)))
 }
+
+// What a terminal sends for a round's known solution.
+fn solution_bytes(round: Round) -> Text {
+  var typed = ""
+  for key in round.solution {
+    typed.push(match key {
+      :letter(letter) => letter
+      :erase => 0x7f
+      :fetch => '\r'
+      :open => '\t'
+      :back => 0x1b
+    })
+  }
+
+  typed
+}
+
+test "the last fetch brings up the comparison, which counts erased letters and outlasts stray keys" {
+  screen = screen_after("q\x7f{solution_bytes(Round.new(1, 1))}\rx")
+  expect screen.contains(each("You: 11 presses", "Known solution: 10 presses", "1 press more"))
+  expect screen.contains("thimble    3  q←s Tab m") and screen.contains("thimble    2  s Tab m")
+}
+
+test "giving up brings up the comparison too" {
+  screen = screen_after("ed\rq\x07")
+  expect screen.contains(each("4 orders went unfilled", "✗ pins", "(nothing)  1  q", "s Tab m"))
+  expect screen.contains("You    · · · 1 1 · ") and screen.contains("Known  1 · · 1 2 · ")
+}
+
+test "each win goes up a level until the top, and a loss doesn't" {
+  var app = App.new(Round.new(u32.max_value(), 1))
+  _ = type_into(edit app, "\x07 ")
+  expect app.round.level == 1 and app.round.number == 0 and app.screen is :board
+  for level in [2, 3, 4, 5, 5] {
+    _ = type_into(edit app, "{solution_bytes(app.round)} ")
+    expect app.round.level == level and app.game == app.round.start
+  }
+}
+
+test "the longest comparison fits on 80 by 24" {
+  var app = App.new(Round.new(1, top_level))
+  screen = type_into(edit app, "q\x07").text()
+  expect screen.contains("Known  ") and screen.contains("quit") and not screen.contains("…")
+}

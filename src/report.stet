@@ -1,0 +1,104 @@
+// Draws the end of a round: the player's presses beside those of the known solution.
+import extra/term_ui as ui
+import extra/tui { Run }
+import ./game { Game }
+import ./keyboard { Key, Letter, count_presses }
+import ./round { Round }
+import ./styles { run }
+
+const alphabet = "abcdefghijklmnopqrstuvwxyz"
+
+// The keys between one fetch and the next. `order` is none for presses after the last fetch.
+data Trip { order: Text?, keys: List<Key> }
+
+// Replays keys that this game has accepted before, to see which order each was spent on.
+fn trips(start: Game, keys: [Key]) -> List<Trip> {
+  var game = start, done = List<Trip>(), from = 0
+  for at, key in keys {
+    order = game.order_in_reach()
+    game.press(key) catch _ { panic("a key was refused in its replay") }
+    if key is :fetch {
+      done.push(Trip { order, keys: keys[from..at] })
+      from = at + 1
+    }
+  }
+
+  if count_presses(keys[from..]) > 0 { done.push(Trip { order: none, keys: keys[from..] }) }
+  done
+}
+
+pub fn show(round: Round, game: Game) {
+  ui.label("")
+  ui.styled_text([verdict(game, count_presses(round.solution))], align: :center)
+  ui.row(() => {
+    ui.panel("You: {in_presses(game.presses())}", width: :fill, padding: (1, 0), () => {
+      for trip in trips(round.start, game.history) { trip_row(trip) }
+      for at in game.room.open_orders() {
+        ui.label("✗ {game.room.items[at].name}", style: styles.bad)
+      }
+    })
+
+    known = in_presses(count_presses(round.solution))
+    ui.panel("Known solution: {known}", width: :fill, padding: (1, 0), () => {
+      for trip in trips(round.start, round.solution) { trip_row(trip) }
+    })
+  })
+
+  ui.column(padding: (10, 0), () => {
+    letter_row("", letter => run("{keyboard.keycap(letter)}", styles.heading))
+    letter_row("You", letter => tally(game.history, letter))
+    letter_row("Known", letter => tally(round.solution, letter))
+  })
+}
+
+fn verdict(game: Game, known: Size) -> Run {
+  unfilled = game.room.open_orders().size
+  extra = game.presses() - known
+  if unfilled > 0 {
+    run("{unfilled.with_noun("order", "orders")} went unfilled. There was a way.", styles.bad)
+  } else if extra > 0 {
+    run("All orders filled, in {in_presses(extra)} more than the known solution.", styles.good)
+  } else if extra == 0 {
+    run("All orders filled, in as few presses as the known solution!", styles.good)
+  } else {
+    run("All orders filled, and you beat the known solution by {in_presses(-extra)}!", styles.good)
+  }
+}
+
+fn in_presses(count: Int) -> Text { count.with_noun("press", "presses") }
+
+fn trip_row(trip: Trip) {
+  name = if trip.order is some(order) { "✓ {order}" } else { "  (nothing)" }
+  cost = "{count_presses(trip.keys)}"
+  var runs: List<Run> = [run("{name.pad_end(11)} {cost.pad_start(2)}  ")]
+  for at, key in trip.keys {
+    if at > 0 and (key is :open | :back or trip.keys[at - 1] is :open | :back) {
+      runs.push(run(" "))
+    }
+
+    runs.push(key_name(key))
+  }
+
+  ui.styled_text(runs, wraps: false)
+}
+
+fn key_name(key: Key) -> Run {
+  match key {
+    :letter(letter) => run("{Char(letter)}", styles.wanted)
+    :erase => run("←", styles.bad)
+    :fetch => run("Enter", styles.faded)
+    :open => run("Tab", styles.faded)
+    :back => run("Esc", styles.faded)
+  }
+}
+
+fn letter_row(title: Str, cell: fn(Letter) -> Run) {
+  var runs: List<Run> = [run(title.pad_end(6))]
+  for letter in alphabet.bytes { runs.extend([run(" "), cell(Letter(letter))]) }
+  ui.styled_text(runs, wraps: false)
+}
+
+fn tally(keys: [Key], letter: Letter) -> Run {
+  count = keys.count(key => key == :letter(letter))
+  if count == 0 { run("·", styles.faded) } else { run("{count}") }
+}
