@@ -6,7 +6,7 @@ import ./round { Round, top_level }
 // Something to tell the player about the last key.
 pub type Notice = fetched(Text) | refused(Refusal) | dead_arrow
 
-pub type Screen = board | report
+pub type Screen = help | board | report
 
 pub type App {
   pub readonly round: Round,
@@ -29,6 +29,10 @@ pub fn App.press(edit self, key: Key) {
 }
 
 pub fn App.press_arrow(edit self) { @notice = :dead_arrow }
+
+pub fn App.open_help(edit self) { @screen = :help }
+
+pub fn App.close_help(edit self) { @screen = :board }
 
 pub fn App.end_round(edit self) { @screen = :report }
 

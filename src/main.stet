@@ -1,4 +1,4 @@
-// last-good-keys
+// last-good-keys [ROUND] [--level N]
 //
 // Runs the puzzle on the terminal until the player quits.
 import cli
@@ -7,11 +7,16 @@ import screen_io { ScreenIo }
 import terminal
 import extra/term_ui as ui
 import ./app { App }
-import ./round { Round }
+import ./round { Level, Round }
 import ./view
 
 // Fetch a stockroom's orders on a keyboard whose letters wear out.
-data Options is cli.Cli {}
+data Options {
+  round: u32?,       // play this round first, and not a random one
+  level: Level = 1,  // how hard it is, from 1 to 5
+}
+
+Options is cli.Cli { round as "ROUND", level as "--level N" }
 
 // How long the program has to finish after a signal such as SIGTERM.
 const time_to_stop = 5s
@@ -36,8 +41,10 @@ fn run_on_screen(edit app: App) -> ui.Ending {
 }
 
 fn main() -> u8 {
-  _ = cli.read<Options>("last-good-keys") catch e { return cli.report(e) }
-  var app = App.new(Round.new(u32(Random.below(first_round_numbers)), 1))
+  options = cli.read<Options>("last-good-keys") catch e { return cli.report(e) }
+  number = options.round else u32(Random.below(first_round_numbers))
+  var app = App.new(Round.new(number, options.level))
+  app.open_help()
   ending = run_on_screen(edit app) catch e {
     return io.report(1, "last-good-keys: can't use the terminal: {e}")
   }

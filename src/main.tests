@@ -13,7 +13,7 @@ with Env = FakeEnv.new(),
 test "Ctrl-Q quits, and the terminal is put back" {
   // If the key were lost, the program would rightly keep running.
   run_as_written()
-  Stdin.after(1s, "a")
+  Stdin.after(1s, " ")
   Stdin.after(2s, "\x11")
   expect main() == 0 and Terminal.mode is :normal
   expect Stdout.out.contains("Orders")
@@ -35,4 +35,18 @@ test "the terminal is put back after SIGTERM" {
 test "it says so if there's no terminal" {
   Terminal.attached = false
   expect main() == 1 and Log.lines.any(line => line.contains("can't use the terminal"))
+}
+
+test "the command line chooses the round and the level" {
+  run_as_written()
+  Env.arguments = ["4294967295", "--level", "5"]
+  Stdin.after(1s, "\x11")
+  expect main() == 0
+  expect Stdout.out.contains("Round 4294967295") and Stdout.out.contains("Level 5/5")
+}
+
+test "a round or a level that's out of range is refused" {
+  run_as_written()
+  Env.arguments = [each("-1", "4294967296", "--level=0", "--level=6")]
+  expect main() == 2 and Stdout.out.is_empty()
 }

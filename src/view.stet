@@ -12,6 +12,24 @@ import ./styles
 const min_columns = 80
 const min_rows = 24
 
+const story = """
+  The stockroom's terminal has only a few presses left in each letter, and
+  its arrow keys are dead. Fill every order before the letters run out.
+  The ones that you spend on an easy order may be needed for a hard one.
+  """
+
+const controls: List<(Text, Text)> = [
+  ("A to Z", "Search for any part of a name: \"mm\" finds the hammer."),
+  ("Enter", "Fetch an order, if it's the only match in the open list."),
+  ("", "It leaves its shelf, and is out of the way of the others."),
+  ("Tab", "Open the only department that matches: \"rd\" for GARDEN."),
+  ("", "Its list is short, so one letter may be enough there."),
+  ("Esc", "Clear the search, and go back to the list of everything."),
+  ("Backspace", "Erase a letter. You don't get its press back."),
+  ("Ctrl-R", "Start the round again."),
+  ("Ctrl-G", "Give up, and see the known solution."),
+]
+
 // This runs again after every key, so it changes the state only inside a handler.
 pub fn show(edit app: App) {
   ui.with_size((columns, rows) => {
@@ -21,6 +39,7 @@ pub fn show(edit app: App) {
     } else {
       title_bar(app)
       match app.screen {
+        :help => explain(edit app)
         :board => play(edit app)
         :report => review(edit app)
       }
@@ -40,6 +59,24 @@ fn title_bar(app: App) {
   })
 }
 
+fn explain(edit app: App) {
+  ui.panel("How to play", gap: 1, padding: (2, 1), () => {
+    ui.text(story)
+    ui.column(() => {
+      for (key, action) in controls {
+        ui.styled_text([styles.run(key.pad_end(12), styles.wanted), styles.run(action)])
+      }
+    })
+
+    ui.text("Take the orders in any sequence. Every round can be won.")
+  })
+
+  key_help([("Space", "to the stockroom"), ("^Q", "quit")])
+  for key in [tui.Key.char(' '), :char('?'), :enter, :escape] {
+    if ui.is_pressed(key) { app.close_help() }
+  }
+}
+
 fn play(edit app: App) {
   ui.intercept_keys(event => {
     if event is :key(:up | :down | :left | :right, _) {
@@ -53,6 +90,7 @@ fn play(edit app: App) {
 
   if ui.is_pressed(:char('r'), mods: :ctrl) { app.restart() }
   if ui.is_pressed(:char('g'), mods: :ctrl) { app.end_round() }
+  if ui.is_pressed(:char('?')) { app.open_help() }
 
   board.show(app)
   key_help([
@@ -62,6 +100,7 @@ fn play(edit app: App) {
     ("^R", "restart"),
     ("^G", "give up"),
     ("^Q", "quit"),
+    ("?", "help"),
   ])
 }
 

@@ -128,3 +128,9 @@ test "the longest comparison fits on 80 by 24" {
   screen = type_into(edit app, "q\x07").text()
   expect screen.contains("Known  ") and screen.contains("quit") and not screen.contains("…")
 }
+
+test "reading the help costs nothing, and leaves the round as it was" {
+  help = screen_after("?")
+  expect help.contains("Every round can be won.") and not help.contains("…")
+  expect screen_after("s\tp?abc{each(" ", "?", "\r", "\x1b")}") == screen_after("s\tp")
+}

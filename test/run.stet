@@ -1,11 +1,21 @@
 // Types into the built program, PROGRAM, on a terminal of its own, and checks what it draws.
-//
-// Keep this to starting, a key or two and quitting. Test whole screens with a ui.Session.
+// It wins the round that README.md shows.
 import exec
 import net
 import settings
 import tasks
 import extra/tui
+
+// What to type, and what the screen should then show.
+const steps: List<(Text, Text)> = [
+  (" ", "5 to fill"),
+  ("qq", "The Q key is worn out."),
+  ("\x7fs\t", "Search SEWING"),
+  ("m\rpi\r", "Fetched the pins."),
+  ("\x1b", "Search everything"),
+  ("ed\rhe\rta\r", "1 press more than the known solution"),
+  (" ", "7 to fill"),
+]
 
 // Plays the program's output on `screen`, which is a terminal emulator, until that shows `text`.
 fn wait_for(terminal: net.Conn, edit screen: tui.Pane, text: Str) {
@@ -25,13 +35,15 @@ fn main() {
     input_permit: exec.any_input(),
   }
 
-  // To pass arguments, write "{program} ARG" in place of `program`.
-  :started(child) = exec.start(program, options) else panic("it didn't start")
+  :started(child) = exec.start("{program} 1", options) else panic("it didn't start")
   terminal = Exec.stream(child, :input) else panic("it has no terminal")
   var screen = tui.Pane.new(80, 24, 0)
-  wait_for(terminal, edit screen, "5 to fill")
-  terminal.add("eeee".bytes)
-  wait_for(terminal, edit screen, "The E key is worn out.")
+  wait_for(terminal, edit screen, "How to play")
+  for (keys, expected) in steps {
+    terminal.add(keys.bytes)
+    wait_for(terminal, edit screen, expected)
+  }
+
   terminal.add("\x11".bytes)
 
   // Read to the end, since it can't end while the terminal's buffer is full.
