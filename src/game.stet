@@ -17,6 +17,9 @@ pub type Game {
       == @first_keyboard.left(letter)
   }
 
+  // The score is all that the keyboard has lost.
+  claim @keyboard.presses.sum() + count_presses(@history) == @first_keyboard.presses.sum()
+
 // Why a key did nothing.
 pub type Refusal =
   | worn_out(Letter)
@@ -32,7 +35,11 @@ pub fn Game.new(take room: Stockroom, worn: Keyboard) -> Game {
 
 pub fn Game.is_won(self) -> Bool { not @room.items.any(item => item.status is :ordered) }
 
-pub fn Game.presses(self) -> Size { count_presses(@history) }
+pub fn Game.presses(self) -> Size {
+  claim result == @first_keyboard.presses.sum() - @keyboard.presses.sum()
+
+  count_presses(@history)
+}
 
 // The rule for fetching in the spec's words. It shares no code with the search.
 spec fn is_sole_match(game: Game, position: Int) -> Bool {
