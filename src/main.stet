@@ -13,7 +13,7 @@ import ./view
 // Fetch a stockroom's orders on a keyboard whose letters wear out.
 data Options {
   round: u32?,       // play this round first, and not a random one
-  level: Level = 1,  // how hard it is, from 1 to 5
+  level: Level = 1,  // how hard it is
 }
 
 Options is cli.Cli { round as "ROUND", level as "--level N" }
