@@ -13,3 +13,14 @@ The spec leaves these open. Each says what the game does today.
 3. Every round can be won: its known solution fills all the orders on the keyboard that I'm given.
 4. I'm never told that I'm stuck while I could still fill an order.
 5. My score is exactly the presses that I wore off the keys, and the known solution is counted in the same way.
+
+## Other rules
+- A fetched item leaves its shelf, so it no longer matches. An item that isn't on order can't be fetched.
+- Fetching an item or opening a department clears the search. A department stays open until Esc, or until Tab opens another.
+- Every letter starts with at least one press, even if the known solution doesn't use it.
+- Every round defeats one hasty player, who always takes the first of the cheapest ways to fill an order.
+- Being stuck doesn't end a round. The player chooses to start again or to give up, and either is allowed at any time.
+- Starting again puts back the orders along with the presses.
+- A win goes up a level, to 5 at most, and a loss stays at its level. The levels have 5, 7, 8, 10 and 12 orders. The next round has the next number, and 0 follows 4294967295.
+- Capitals count as their letters. Pastes are ignored, and so are the game's keys while the window is too small.
+- Nothing is saved between runs.
