@@ -27,11 +27,13 @@ pub fn plan_solution(edit rng: Rng, room: Stockroom) -> List<Key>? {
   game.history
 }
 
-// Fills these orders in turn, each by its easiest route. Opening a department may only pay off over
-// several orders, so `opens_first` insists on it.
+// Fills these orders in turn, each by its easiest route. One that can't be reached yet waits, since
+// another may be hiding it. Opening a department may only pay off over several orders, so
+// `opens_first` insists on it.
 fn fill(edit rng: Rng, start: Game, orders: [Size], opens_first: Bool) -> Game? {
   var game = start
-  for number, order in orders {
+  for number in 0..orders.size {
+    order = try orders.first_where(at => not routes_to(game, at).is_empty())
     var choices = routes_to(game, order)
     if opens_first and number == 0 { choices.retain(route => route.has(:open)) }
     rng.shuffle(edit choices)
