@@ -16,7 +16,11 @@ pub type Key =
 pub fn count_presses(keys: [Key]) -> Size { keys.count(key => key is :letter(_)) }
 
 // The keys that type a word of lower-case letters.
-pub fn spell(word: [u8]) -> List<Key> { word.map(byte => Key.letter(Letter(byte))) }
+pub fn spell(word: [u8]) -> List<Key> {
+  require word.all(byte => byte is 'a'..='z')
+
+  word.map(byte => Key.letter(Letter(byte)))
+}
 
 // "A few presses": no letter has more than this.
 pub const max_presses = 3
