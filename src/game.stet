@@ -51,6 +51,11 @@ spec fn is_sole_match(game: Game, position: Int) -> Bool {
   }
 }
 
+// The same for a department, whose name is searched whichever list is open.
+spec fn is_sole_department(game: Game, position: Int) -> Bool {
+  every at, name in game.room.departments { name.bytes.contains(game.search) == (at == position) }
+}
+
 pub fn Game.press(edit self, key: Key) {
   // A refused key changes nothing.
   claim if fails { identical(self, old self) }
@@ -64,11 +69,35 @@ pub fn Game.press(edit self, key: Key) {
     @room.items[at] == if is_due { Item { ..item, status: :fetched } } else { item }
   }
 
-  // A letter is typed exactly when it has a press left, and the search grows in no other way.
-  claim if key is :letter(letter) {
-    succeeds == ((old @keyboard).left(letter) > 0) and (fails or @search == old @search + [letter])
-  } else {
-    (old @search).starts_with(@search)
+  // A letter works exactly when it has a press left, and the fetch and open keys exactly when they
+  // have a sole match. The other two always work.
+  claim succeeds == match key {
+    :letter(letter) => (old @keyboard).left(letter) > 0
+    :fetch => any at, item in old @room.items {
+      item.status is :ordered and is_sole_match(old self, at)
+    }
+    :open => any at in 0..(old @room.departments.size) { is_sole_department(old self, at) }
+    :erase | :back => true
+  }
+
+  // A letter goes on the end of the search, and erasing takes off just one. The others clear it.
+  claim if succeeds {
+    match key {
+      :letter(letter) => @search == old @search + [letter]
+      :erase => @search == (old @search)[..max(old @search.size - 1, 0)]
+      :fetch | :open | :back => @search.is_empty()
+    }
+  }
+
+  // The open key opens the department that matched, and the back key the list of everything. No
+  // other key changes the list.
+  claim @room.departments == old @room.departments
+  claim match key {
+    :open => every at, name in old @room.departments {
+      if is_sole_department(old self, at) { @listing == :department(name) }
+    }
+    :back => @listing is :everything
+    :letter(_) | :erase | :fetch => @listing == old @listing
   }
 
   // No key gives a press back, and none goes unrecorded.

@@ -28,6 +28,11 @@ test "a department opens only if its name is the sole match" {
   expect small_game("z", "z>") fails :no_department
 }
 
+test "erasing takes off one letter, and leaves the department open" {
+  game = small_game("grak", "g>rak<")
+  expect game.search == "ra".bytes and game.listing == :department("garden")
+}
+
 test "erasing a letter doesn't refund its press" {
   var game = small_game("c", each("c<", "c^", "c<<"))
   expect game.search.is_empty() and game.presses() == 1
