@@ -1,5 +1,6 @@
 // One attempt at a round: what each key does to the search, the shelves and the keyboard.
 import ./keyboard { Key, Keyboard, Letter, count_presses }
+import ./rules { State }
 import ./stockroom { Item, Listing, Stockroom }
 
 pub type Game {
@@ -41,22 +42,11 @@ pub fn Game.presses(self) -> Size {
   count_presses(@history)
 }
 
-// The rule for fetching in the spec's words. It shares no code with the search.
-spec fn is_sole_match(game: Game, position: Int) -> Bool {
-  every at in 0..game.room.items.size {
-    item = game.room.items[at]
-    is_listed = item.status != :fetched
-      and (game.listing is :everything or game.listing == :department(item.department))
-    (is_listed and item.name.bytes.contains(game.search)) == (at == position)
-  }
-}
-
-// The same for a department, whose name is searched whichever list is open.
-spec fn is_sole_department(game: Game, position: Int) -> Bool {
-  every at, name in game.room.departments { name.bytes.contains(game.search) == (at == position) }
-}
+pub spec fn Game.state(self) -> State { State { room: @room, listing: @listing, search: @search } }
 
 pub fn Game.press(edit self, key: Key) {
+  spec before = (old self).state()
+
   // A refused key changes nothing.
   claim if fails { identical(self, old self) }
 
@@ -65,7 +55,7 @@ pub fn Game.press(edit self, key: Key) {
   claim @room.items.size == old @room.items.size
   claim every at in 0..@room.items.size {
     item = (old @room.items)[at]
-    is_due = key is :fetch and item.status is :ordered and is_sole_match(old self, at)
+    is_due = key is :fetch and item.status is :ordered and before.is_sole_match(at)
     @room.items[at] == if is_due { Item { ..item, status: :fetched } } else { item }
   }
 
@@ -74,9 +64,9 @@ pub fn Game.press(edit self, key: Key) {
   claim succeeds == match key {
     :letter(letter) => (old @keyboard).left(letter) > 0
     :fetch => any at, item in old @room.items {
-      item.status is :ordered and is_sole_match(old self, at)
+      item.status is :ordered and before.is_sole_match(at)
     }
-    :open => any at in 0..(old @room.departments.size) { is_sole_department(old self, at) }
+    :open => any at in 0..(old @room.departments.size) { before.is_sole_department(at) }
     :erase | :back => true
   }
 
@@ -94,7 +84,7 @@ pub fn Game.press(edit self, key: Key) {
   claim @room.departments == old @room.departments
   claim match key {
     :open => every at, name in old @room.departments {
-      if is_sole_department(old self, at) { @listing == :department(name) }
+      if before.is_sole_department(at) { @listing == :department(name) }
     }
     :back => @listing is :everything
     :letter(_) | :erase | :fetch => @listing == old @listing
@@ -104,6 +94,10 @@ pub fn Game.press(edit self, key: Key) {
   claim every letter: Letter { @keyboard.left(letter) <= (old @keyboard).left(letter) }
   claim @first_keyboard == old @first_keyboard
   claim if succeeds { @history == old @history + [key] }
+
+  // Claims about sequences of keys go by `State.after`, which is just what happens here.
+  claim if succeeds { before.after(key) == @state() }
+  claim if fails and key is not :letter(_) { before.after(key) is none }
 
   match key {
     :letter(letter) => {
@@ -133,7 +127,21 @@ pub fn Game.press(edit self, key: Key) {
 
 // Stops at the first key that's refused.
 pub fn Game.press_all(edit self, keys: [Key]) {
-  for key in keys { @press(key) }
+  spec before = (old self).state()
+  claim succeeds == (before.after_all(keys) is not none and (old @keyboard).lasts_for(keys))
+  claim if succeeds {
+    before.after_all(keys) == @state() and @history == old @history + keys
+  }
+
+  claim @first_keyboard == old @first_keyboard
+
+  for at, key in keys {
+    invariant before.after_all(keys[..at]) == @state()
+    invariant @history == old @history + keys[..at] and @first_keyboard == old @first_keyboard
+
+    proof rules.in_two_parts(before, keys[..=at], keys[at + 1..])
+    @press(key)
+  }
 }
 
 // The position of the item that the fetch key would fetch now.

@@ -43,8 +43,18 @@ pub fn Keyboard.set(edit self, letter: Letter, presses: Presses) {
   @presses[letter - 'a'] = presses
 }
 
+pub spec fn presses_of(letter: Letter, keys: [Key]) -> Int {
+  keys.count(key => key == :letter(letter))
+}
+
 // Whether every letter would last to the end of these keys.
+pub spec fn Keyboard.lasts_for(self, keys: [Key]) -> Bool {
+  every letter: Letter { presses_of(letter, keys) <= @left(letter) }
+}
+
 pub fn Keyboard.can_type(self, keys: [Key]) -> Bool {
+  claim result == @lasts_for(keys)
+
   keys.all(key => match key {
     :letter(letter) => keys.count(other => other == key) <= @left(letter)
     else => true
