@@ -14,10 +14,53 @@ pub type App {
   pub readonly notice: Notice? = none,
   pub readonly screen: Screen = :board,
 }
+  // The game is always this round's start, after the keys that are in its history and no others.
+  claim @game.follows_from(@round.start)
 
-pub fn App.new(take round: Round) -> App { App { game: round.start, round } }
+  // Only the next round changes the round. The help, the arrows and giving up leave the game alone.
+  claim every method except [next_round] { identical(@round, old @round) }
+  claim every method except [press, restart, next_round] { identical(@game, old @game) }
+
+  // An attempt that has ended can't be taken up again, now that the solution has been shown.
+  claim every method except [restart, next_round] {
+    if old @screen == :report { @screen is :report }
+  }
+
+spec fn App.is_at_start(self) -> Bool {
+  identical(@game, @round.start) and @screen is :board and @notice is none
+}
+
+pub fn App.new(take round: Round) -> App {
+  claim identical(result.round, round) and result.is_at_start()
+
+  App { game: round.start, round }
+}
 
 pub fn App.press(edit self, key: Key) {
+  // A key reaches the game once, and one that's refused changes only the notice.
+  spec before = old @game
+  claim if before.accepts(key) {
+    before.state().after(key) == @game.state() and @game.history == before.history + [key]
+  } else {
+    identical(@game, before)
+  }
+
+  // The player is told of each refusal and each item that's fetched, and of nothing else.
+  claim match @notice {
+    some(:refused(_)) => not before.accepts(key)
+    some(:fetched(name)) => key is :fetch
+      and before.accepts(key)
+      and any at, item in before.room.items {
+        before.state().is_sole_match(at) and item.name == name
+      }
+    some(:dead_arrow) => false
+    none => key is not :fetch and before.accepts(key)
+  }
+
+  // The round ends when the last order is filled, and not before.
+  claim @screen
+    == if before.accepts(key) and @game.state().is_won() { :report } else { old @screen }
+
   order = @game.order_in_reach()
   @game.press(key) catch refusal {
     @notice = :refused(refusal)
@@ -28,19 +71,43 @@ pub fn App.press(edit self, key: Key) {
   if @game.is_won() { @end_round() }
 }
 
-pub fn App.press_arrow(edit self) { @notice = :dead_arrow }
+pub fn App.press_arrow(edit self) {
+  claim @screen == old @screen
 
-pub fn App.open_help(edit self) { @screen = :help }
+  @notice = :dead_arrow
+}
 
-pub fn App.close_help(edit self) { @screen = :board }
+pub fn App.open_help(edit self) {
+  claim (@screen is :help) == (old @screen != :report)
 
-pub fn App.end_round(edit self) { @screen = :report }
+  if @screen is :board { @screen = :help }
+}
+
+pub fn App.close_help(edit self) {
+  claim (@screen is :board) == (old @screen != :report)
+
+  if @screen is :help { @screen = :board }
+}
+
+pub fn App.end_round(edit self) {
+  claim @screen is :report
+
+  @screen = :report
+}
 
 // The orders go back on the shelves along with the presses, so starting again refunds nothing.
-pub fn App.restart(edit self) { self = App.new(@round) }
+pub fn App.restart(edit self) {
+  claim @is_at_start()
+
+  self = App.new(@round)
+}
 
 // A win goes up a level, and a loss gets another round at the same one.
 pub fn App.next_round(edit self) {
+  claim @is_at_start() and @round.number == (old @round.number + 1) % (1 << 32)
+  claim @round.level
+    == old @round.level + Int((old @game).state().is_won() and old @round.level < 5)
+
   level = if @game.is_won() { min(@round.level + 1, top_level) } else { @round.level }
   self = App.new(Round.new(@round.number +% 1, level))
 }

@@ -44,6 +44,15 @@ pub fn Game.presses(self) -> Size {
 
 pub spec fn Game.state(self) -> State { State { room: @room, listing: @listing, search: @search } }
 
+pub spec fn Game.accepts(self, key: Key) -> Bool {
+  if key is :letter(letter) { @keyboard.left(letter) > 0 } else { @state().after(key) is not none }
+}
+
+// Whether this is the game that `start` becomes when the keys in the history are pressed.
+pub spec fn Game.follows_from(self, start: Game) -> Bool {
+  @first_keyboard == start.keyboard and start.state().after_all(@history) == @state()
+}
+
 pub fn Game.press(edit self, key: Key) {
   spec before = (old self).state()
 
@@ -97,7 +106,7 @@ pub fn Game.press(edit self, key: Key) {
 
   // Claims about sequences of keys go by `State.after`, which is just what happens here.
   claim if succeeds { before.after(key) == @state() }
-  claim if fails and key is not :letter(_) { before.after(key) is none }
+  claim succeeds == (old self).accepts(key)
 
   match key {
     :letter(letter) => {

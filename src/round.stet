@@ -27,6 +27,10 @@ pub type Round {
   pub readonly start: Game,
   pub readonly solution: List<Key>,
 }
+  // A round starts with nothing typed, in the list of everything.
+  claim @start.history.is_empty() and @start.keyboard == @start.first_keyboard
+  claim @start.search.is_empty() and @start.listing is :everything
+
   // Every round can be won.
   claim is_solution(@start, @solution)
 
@@ -39,6 +43,8 @@ fn is_solution(start: Game, keys: [Key]) -> Bool {
 // Deals until a deal has a solution and needs some thought. The same number and level always give
 // the same round.
 pub fn Round.new(number: u32, level: Level) -> Round {
+  claim result.number == number and result.level == level
+
   difficulty = difficulty_of(level)
   var rng = random.stream(number, level)
   loop {

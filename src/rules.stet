@@ -20,6 +20,10 @@ pub spec fn State.is_sole_department(self, position: Int) -> Bool {
   every at, name in @room.departments { name.bytes.contains(@search) == (at == position) }
 }
 
+pub spec fn State.is_won(self) -> Bool {
+  every item in @room.items { item.status is not :ordered }
+}
+
 pub spec fn with_fetched(room: Stockroom, at: Int) -> Stockroom {
   require 0 <= at < room.items.size
 

@@ -32,6 +32,10 @@ const controls: List<(Text, Text)> = [
 
 // This runs again after every key, so it changes the state only inside a handler.
 pub fn show(edit app: App) {
+  // Presses are spent only while the stockroom is showing, and the comparison is never skipped.
+  claim before App.press(shown, _) { shown.screen is :board }
+  claim before App.next_round(shown) { shown.screen is :report }
+
   ui.with_size((columns, rows) => {
     // Presses mustn't be spent on shelves that are partly out of sight.
     if columns < min_columns or rows < min_rows {
