@@ -1,6 +1,6 @@
 // Everything that a stockroom can hold, and the dealing of one stockroom from it.
 import random { Rng }
-import ./stockroom { Item, Stockroom }
+import ./stockroom { Item, Name, Stockroom }
 
 // Each department, and its items. The names overlap on purpose, above all across departments, as
 // "teapot" and "flowerpot" do. That's what makes a department worth the letters that open it.
@@ -63,12 +63,19 @@ const catalog: List<(Text, Text)> = [
   ),
 ]
 
+// This is worked out as the program is built, so a name that can't be typed stops the build.
+const shelves: List<(Name, List<Name>)> =
+  catalog.map(((department, names)) => (Name(department), names.words().map(name => Name(name))))
+
 // Deals a stockroom in alphabetical order, with nothing on order yet.
 pub fn deal_stockroom(edit rng: Rng, department_count: Size, shelf_size: Size) -> Stockroom {
+  claim never panics
+  claim result.has_every_shelf()
+
   var room = Stockroom { departments: [], items: [] }
-  for (department, names) in rng.sample(catalog, department_count).sorted() {
+  for (department, names) in rng.sample(shelves, department_count).sorted() {
     room.departments.push(department)
-    for name in rng.sample(names.words().list(), shelf_size).sorted() {
+    for name in rng.sample(names, shelf_size).sorted() {
       room.items.push(Item { name, department })
     }
   }

@@ -21,6 +21,8 @@ pub type Game {
   // The score is all that the keyboard has lost.
   claim @keyboard.presses.sum() + count_presses(@history) == @first_keyboard.presses.sum()
 
+  claim @room.has_every_shelf()
+
 // Why a key did nothing.
 pub type Refusal =
   | worn_out(Letter)
@@ -31,6 +33,8 @@ pub type Refusal =
   | several_departments
 
 pub fn Game.new(take room: Stockroom, worn: Keyboard) -> Game {
+  proved require room.has_every_shelf()
+
   Game { room, keyboard: worn, first_keyboard: worn }
 }
 

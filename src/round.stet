@@ -61,6 +61,8 @@ pub fn Round.new(number: u32, level: Level) -> Round {
 }
 
 fn deal_orders(edit rng: Rng, difficulty: Difficulty) -> Stockroom {
+  claim result.has_every_shelf()
+
   var room = deal_stockroom(edit rng, difficulty.departments, difficulty.shelf_size)
   positions = List.filled_by(room.items.size, at => at)
   for at in rng.sample(positions, difficulty.orders) { room.items[at].status = :ordered }

@@ -2,9 +2,16 @@
 
 pub type Status = stocked | ordered | fetched
 
-pub data Item { name: Text, department: Text, status: Status = :stocked }
+// Any part of a name can be typed.
+pub type Name = Text where it.bytes.all(byte => byte is 'a'..='z')
 
-pub data Stockroom { departments: List<Text>, items: List<Item> }
+pub data Item { name: Name, department: Name, status: Status = :stocked }
+
+pub data Stockroom { departments: List<Name>, items: List<Item> }
+
+pub spec fn Stockroom.has_every_shelf(self) -> Bool {
+  every item in @items { @departments.has(item.department) }
+}
 
 // The list that a search looks through.
 pub type Listing = everything | department(Text)
@@ -38,6 +45,15 @@ pub fn Stockroom.find_department(self, fragment: [u8]) -> Found {
 
 // The positions of the items that are still on order.
 pub fn Stockroom.open_orders(self) -> List<Size> {
+  claim every at in result { at < @items.size and @items[at].status is :ordered }
+  claim every at, item in @items {
+    if item.status is :ordered { result.has(at) }
+  }
+
+  claim every later in 0..result.size {
+    every earlier in 0..later { result[earlier] < result[later] }
+  }
+
   var positions = List<Size>()
   for at, item in @items {
     if item.status is :ordered { positions.push(at) }
