@@ -15,9 +15,20 @@ pub type Key =
 // What a sequence of keys costs, whether it's the player's or the known solution's.
 pub fn count_presses(keys: [Key]) -> Size { keys.count(key => key is :letter(_)) }
 
+pub spec fn is_word(bytes: [u8]) -> Bool {
+  every byte in bytes { byte is 'a'..='z' }
+}
+
+pub spec fn spelling(word: [u8]) -> [Key] {
+  require is_word(word)
+
+  word.map(byte => Key.letter(Letter(byte)))
+}
+
 // The keys that type a word of lower-case letters.
 pub fn spell(word: [u8]) -> List<Key> {
   require word.all(byte => byte is 'a'..='z')
+  claim result == spelling(word)
 
   word.map(byte => Key.letter(Letter(byte)))
 }

@@ -3,6 +3,7 @@ import random { Rng }
 import ./game { Game }
 import ./keyboard { Key, Keyboard, count_presses, max_presses }
 import ./routes { follow, routes_to }
+import ./rules { with_fetched }
 import ./stockroom { Stockroom }
 
 const tries_per_department = 6
@@ -15,7 +16,7 @@ pub fn plan_solution(edit rng: Rng, room: Stockroom) -> List<Key>? {
   var game = Game.new(room, Keyboard.new(max_presses)), departments = room.departments
   rng.shuffle(edit departments)
   for department in departments {
-    var orders = room.open_orders().filter(at => room.items[at].department == department)
+    var orders = game.room.open_orders().filter(at => game.room.items[at].department == department)
     var tries = List<Game>()
     for number in 0..tries_per_department {
       rng.shuffle(edit orders)
@@ -33,14 +34,22 @@ pub fn plan_solution(edit rng: Rng, room: Stockroom) -> List<Key>? {
 // another may be hiding it. Opening a department may only pay off over several orders, so
 // `opens_first` insists on it.
 fn fill(edit rng: Rng, start: Game, orders: [Size], opens_first: Bool) -> Game? {
-  var game = start
-  for number in 0..orders.size {
-    order = try orders.first_where(at => not routes_to(game, at).is_empty())
+  proved require every at in orders { start.room.is_on_order(at) }
+
+  var game = start, waiting = copy orders
+  while not waiting.is_empty() {
+    invariant every at in waiting { game.room.is_on_order(at) }
+
+    order = try waiting.first_where(at => not routes_to(game, at).is_empty())
     var choices = routes_to(game, order)
-    if opens_first and number == 0 { choices.retain(route => route.has(:open)) }
+    if opens_first and waiting.size == orders.size { choices.retain(route => route.has(:open)) }
     rng.shuffle(edit choices)
     route = try choices.min_by(route => effort(copy game.history + route))
+    spec before = game
+    prove before.state().is_route(route, order)
     follow(edit game, route)
+    prove game.room == with_fetched(before.room, order)
+    waiting.retain(at => at != order)
   }
 
   game

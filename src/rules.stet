@@ -59,6 +59,13 @@ pub spec fn State.after_all(self, keys: [Key]) -> State? {
   before.after(key)
 }
 
+// Whether all of these keys are accepted, and fetch this item and no other.
+pub spec fn State.is_route(self, keys: [Key], order: Int) -> Bool {
+  0 <= order < @room.items.size
+    and @after_all(keys) is some(end)
+    and end.room == with_fetched(@room, order)
+}
+
 // Keys can be pressed in two parts.
 pub proof fn in_two_parts(start: State, first: [Key], rest: [Key]) {
   claim start.after_all(first + rest)

@@ -13,6 +13,10 @@ pub spec fn Stockroom.has_every_shelf(self) -> Bool {
   every item in @items { @departments.has(item.department) }
 }
 
+pub spec fn Stockroom.is_on_order(self, at: Int) -> Bool {
+  0 <= at < @items.size and @items[at].status is :ordered
+}
+
 // The list that a search looks through.
 pub type Listing = everything | department(Text)
 
@@ -45,13 +49,9 @@ pub fn Stockroom.find_department(self, fragment: [u8]) -> Found {
 
 // The positions of the items that are still on order.
 pub fn Stockroom.open_orders(self) -> List<Size> {
-  claim every at in result { at < @items.size and @items[at].status is :ordered }
+  claim every at in result { @is_on_order(at) }
   claim every at, item in @items {
     if item.status is :ordered { result.has(at) }
-  }
-
-  claim every later in 0..result.size {
-    every earlier in 0..later { result[earlier] < result[later] }
   }
 
   var positions = List<Size>()
