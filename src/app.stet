@@ -37,6 +37,8 @@ pub fn App.new(take round: Round) -> App {
 }
 
 pub fn App.press(edit self, key: Key) {
+  claim never panics
+
   // A key reaches the game once, and one that's refused changes only the notice.
   spec before = old @game
   claim if before.accepts(key) {
@@ -104,6 +106,7 @@ pub fn App.restart(edit self) {
 
 // A win goes up a level, and a loss gets another round at the same one.
 pub fn App.next_round(edit self) {
+  claim never panics
   claim @is_at_start() and @round.number == (old @round.number + 1) % (1 << 32)
   claim @round.level
     == old @round.level + Int((old @game).state().is_won() and old @round.level < 5)

@@ -38,7 +38,11 @@ pub fn Game.new(take room: Stockroom, worn: Keyboard) -> Game {
   Game { room, keyboard: worn, first_keyboard: worn }
 }
 
-pub fn Game.is_won(self) -> Bool { not @room.items.any(item => item.status is :ordered) }
+pub fn Game.is_won(self) -> Bool {
+  claim result == @state().is_won()
+
+  not @room.items.any(item => item.status is :ordered)
+}
 
 pub fn Game.presses(self) -> Size {
   claim result == @first_keyboard.presses.sum() - @keyboard.presses.sum()

@@ -3,8 +3,8 @@ import random { Rng }
 import ./game { Game }
 import ./keyboard { Key, Keyboard, count_presses, max_presses }
 import ./routes { follow, routes_to }
-import ./rules { with_fetched }
-import ./stockroom { Stockroom }
+import ./rules { State, with_fetched }
+import ./stockroom { Item, Stockroom }
 
 const tries_per_department = 6
 
@@ -12,13 +12,31 @@ const tries_per_department = 6
 // none if it finds no way, as when an order's name is part of another on its own shelf.
 pub fn plan_solution(edit rng: Rng, room: Stockroom) -> List<Key>? {
   proved require room.has_every_shelf()
+  claim never panics
+  claim terminates
+  claim if result is some(keys) {
+    State { room }.is_won_by(keys) and Keyboard.new(max_presses).lasts_for(keys)
+  }
 
   var game = Game.new(room, Keyboard.new(max_presses)), departments = room.departments
+  spec first = game
   rng.shuffle(edit departments)
-  for department in departments {
+  prove every item in room.items { departments.has(item.department) }
+  for turn, department in departments {
+    invariant game.follows_from(first)
+    invariant every item in game.room.items {
+      if item.status is :ordered { departments[turn..].has(item.department) }
+    }
+
     var orders = game.room.open_orders().filter(at => game.room.items[at].department == department)
+    spec on_shelf = orders
     var tries = List<Game>()
     for number in 0..tries_per_department {
+      invariant is_permutation(orders, on_shelf)
+      invariant every done in tries {
+        done.follows_from(first) and has_filled(game.room, done.room, on_shelf)
+      }
+
       rng.shuffle(edit orders)
       opens_first = number % 2 == 0
       if fill(edit rng, game, orders, opens_first) is some(done) { tries.push(done) }
@@ -30,15 +48,44 @@ pub fn plan_solution(edit rng: Rng, room: Stockroom) -> List<Key>? {
   game.history
 }
 
+spec fn has_filled(before: Stockroom, after: Stockroom, orders: [Size]) -> Bool {
+  after.items.size == before.items.size and every at, item in before.items {
+    after.items[at] == if orders.has(at) { Item { ..item, status: :fetched } } else { item }
+  }
+}
+
 // Fills these orders in turn, each by its easiest route. One that can't be reached yet waits, since
 // another may be hiding it. Opening a department may only pay off over several orders, so
 // `opens_first` insists on it.
 fn fill(edit rng: Rng, start: Game, orders: [Size], opens_first: Bool) -> Game? {
   proved require every at in orders { start.room.is_on_order(at) }
+  claim never panics
+  claim terminates
+  claim if result is some(done) { has_filled(start.room, done.room, orders) }
+  claim if result is some(done) {
+    every first: Game {
+      if start.follows_from(first) { done.follows_from(first) }
+    }
+  }
 
   var game = start, waiting = copy orders
   while not waiting.is_empty() {
-    invariant every at in waiting { game.room.is_on_order(at) }
+    invariant every at in waiting { game.room.is_on_order(at) and orders.has(at) }
+    invariant every first: Game {
+      if start.follows_from(first) { game.follows_from(first) }
+    }
+
+    invariant game.room.items.size == start.room.items.size
+    invariant every at, item in start.room.items {
+      game.room.items[at]
+        == if orders.has(at) and not waiting.has(at) {
+          Item { ..item, status: :fetched }
+        } else {
+          item
+        }
+    }
+
+    decreases waiting.size
 
     order = try waiting.first_where(at => not routes_to(game, at).is_empty())
     var choices = routes_to(game, order)

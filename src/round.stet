@@ -2,7 +2,7 @@
 import random { Rng }
 import ./catalog { deal_stockroom }
 import ./game { Game }
-import ./keyboard { Key, Keyboard, Letter, Presses, count_presses, max_presses }
+import ./keyboard { Key, Keyboard, Letter, Presses, count_presses, max_presses, presses_of }
 import ./planner { plan_solution }
 import ./routes { follow, routes_to }
 import ./stockroom { Stockroom }
@@ -31,18 +31,18 @@ pub type Round {
   claim @start.history.is_empty() and @start.keyboard == @start.first_keyboard
   claim @start.search.is_empty() and @start.listing is :everything
 
-  // Every round can be won.
-  claim is_solution(@start, @solution)
+  // There's something to fetch, and every letter works at first.
+  claim not @start.state().is_won()
+  claim every letter: Letter { @start.keyboard.left(letter) >= 1 }
 
-fn is_solution(start: Game, keys: [Key]) -> Bool {
-  var game = start
-  game.press_all(keys) catch _ { return false }
-  game.is_won()
-}
+  // Every round can be won. The claims on `Game.press_all` say that the game itself then takes
+  // these keys.
+  claim @start.state().is_won_by(@solution) and @start.keyboard.lasts_for(@solution)
 
 // Deals until a deal has a solution and needs some thought. The same number and level always give
 // the same round.
 pub fn Round.new(number: u32, level: Level) -> Round {
+  claim never panics
   claim result.number == number and result.level == level
 
   difficulty = difficulty_of(level)
@@ -55,12 +55,12 @@ pub fn Round.new(number: u32, level: Level) -> Round {
 
     start = Game.new(room, worn)
     if not punishes_haste(start) { continue }
-    if not is_solution(start, solution) { panic("the plan doesn't win its own round") }
     return Round { number, level, start, solution }
   }
 }
 
 fn deal_orders(edit rng: Rng, difficulty: Difficulty) -> Stockroom {
+  claim never panics
   claim result.has_every_shelf()
 
   var room = deal_stockroom(edit rng, difficulty.departments, difficulty.shelf_size)
@@ -72,8 +72,20 @@ fn deal_orders(edit rng: Rng, difficulty: Difficulty) -> Stockroom {
 // Each letter has the presses that the solution needs. One that it doesn't use still has one, so
 // that the keyboard doesn't give the solution away.
 fn keyboard_for(solution: [Key]) -> Keyboard {
+  proved require Keyboard.new(max_presses).lasts_for(solution)
+  claim never panics
+  claim result.lasts_for(solution)
+  claim every letter: Letter { result.left(letter) >= 1 }
+
   var worn = Keyboard.new(1)
-  for key in solution {
+  for at, key in solution {
+    invariant every letter: Letter {
+      worn.left(letter) >= 1
+        and if solution[..at].has(:letter(letter)) {
+          worn.left(letter) == presses_of(letter, solution)
+        }
+    }
+
     if key is :letter(letter) {
       worn.set(letter, Presses(solution.count(other => other == key)))
     }
@@ -84,6 +96,9 @@ fn keyboard_for(solution: [Key]) -> Keyboard {
 
 // Spare presses go to letters in the orders' names, where they're of some use.
 fn add_spare_presses(edit rng: Rng, edit worn: Keyboard, room: Stockroom, most: Size) {
+  claim never panics
+  claim every letter: Letter { worn.left(letter) >= (old worn).left(letter) }
+
   letters = room.open_orders().flat_map(at => room.items[at].name.bytes.map(byte => Letter(byte)))
   for letter in rng.sample(letters, most) {
     if worn.left(letter) < max_presses { worn.set(letter, worn.left(letter) + 1) }
@@ -93,6 +108,9 @@ fn add_spare_presses(edit rng: Rng, edit worn: Keyboard, room: Stockroom, most: 
 // Whether a player gets stuck by always taking the cheapest order that's left, by its shortest
 // route.
 fn punishes_haste(start: Game) -> Bool {
+  claim never panics
+  claim if result { not start.state().is_won() }
+
   var game = start
   while not game.is_won() {
     choices = game.room.open_orders().flat_map(order => routes_to(game, order))

@@ -54,6 +54,12 @@ test "a round's number and level bring it back" {
   expect Round.new(7, 3).start != Round.new(8, 3).start
 }
 
+fn is_solution(start: Game, solution: [Key]) -> Bool {
+  var game = start
+  game.press_all(solution) catch _ { return false }
+  game.is_won()
+}
+
 test "keys aren't a solution if they leave an order, or overuse a letter" {
   expect is_solution(small_game("gpcsa"), keys("g>p!^c!sa!"))
   expect not is_solution(small_game("gpcsa"), keys("g>p!^c!"))

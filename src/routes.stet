@@ -134,7 +134,11 @@ pub fn follow(edit game: Game, route: [Key]) {
   proved require game.state().after_all(route) is not none and game.keyboard.lasts_for(route)
   claim never panics
   claim (old game).state().after_all(route) == game.state()
-  claim game.history == old game.history + route and game.first_keyboard == old game.first_keyboard
+  claim every first: Game {
+    if (old game).follows_from(first) { game.follows_from(first) }
+  } by {
+    in_two_parts(first.state(), old game.history, route)
+  }
 
   game.press_all(route) catch _ { panic("a route was refused") }
 }

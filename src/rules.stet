@@ -66,6 +66,11 @@ pub spec fn State.is_route(self, keys: [Key], order: Int) -> Bool {
     and end.room == with_fetched(@room, order)
 }
 
+// Whether all of these keys are accepted, and leave nothing on order.
+pub spec fn State.is_won_by(self, keys: [Key]) -> Bool {
+  @after_all(keys) is some(end) and end.is_won()
+}
+
 // Keys can be pressed in two parts.
 pub proof fn in_two_parts(start: State, first: [Key], rest: [Key]) {
   claim start.after_all(first + rest)
