@@ -1,19 +1,33 @@
 // Finds routes. A route is the keys that fill one order, from where a game stands now.
 import ./game { Game }
-import ./keyboard { Key, is_word, spell, spelling }
+import ./keyboard { Key, Letter, is_word, presses_of, spell, spelling }
 import ./rules { State, in_two_parts }
 import ./stockroom { Listing, Name, Stockroom }
 
-part proofs/routes
+part proofs/routes, proofs/stuck
 
 // From each place in the name, the shortest fragment that isolates it. Any other fragment that does
 // begins with one of these, and so needs all of its letters and more.
 fn shortest_fragments(name: [u8], isolates: fn([u8]) -> Bool) -> List<List<u8>> {
   claim every fragment in result { isolates(fragment) and name.contains(fragment) }
+  claim every start in 0..name.size {
+    every end in start..=name.size {
+      if isolates(name[start..end]) { has_prefix(result, name[start..end]) }
+    }
+  }
 
   var fragments = List<List<u8>>()
   for start in 0..name.size {
+    invariant every from in 0..start {
+      every to in from..=name.size {
+        if isolates(name[from..to]) { has_prefix(fragments, name[from..to]) }
+      }
+    }
+
+    spec before = fragments
     for end in start..=name.size {
+      invariant fragments == before and every to in start..end { not isolates(name[start..to]) }
+
       if isolates(name[start..end]) {
         fragments.push_unique(name[start..end])
         break
@@ -34,55 +48,101 @@ fn retype(search: [u8], wanted: [u8]) -> List<Key> {
   List.filled(search.size - kept, Key.erase) + spell(wanted[kept..])
 }
 
+// The ways to turn a search into one that isolates a name, each followed by `last`.
+fn ways_to_isolate(
+  name: Name,
+  search: [u8],
+  last: Key,
+  isolates: fn([u8]) -> Bool,
+) -> List<List<Key>> {
+  proved require last is not :letter(_)
+  claim every way in result {
+    any fragment: List<u8> {
+      name.bytes.contains(fragment)
+        and isolates(fragment)
+        and is_word(fragment)
+        and way == retyping(search, fragment) + [last]
+    }
+  }
+
+  claim every wanted: List<u8> {
+    if name.bytes.contains(wanted) and isolates(wanted) {
+      has_way_within(result, new_letters(search, wanted))
+    }
+  }
+
+  fragments = shortest_fragments(name, isolates)
+  prove every fragment in fragments { is_word(fragment) } by { part_is_word(name, fragment) }
+  ways = fragments.map(fragment => retype(search, fragment) + [last])
+  prove every wanted: List<u8> {
+    if name.bytes.contains(wanted) and isolates(wanted) {
+      has_way_within(ways, new_letters(search, wanted))
+    }
+  } by {
+    start = start_in(name, wanted)
+    prove has_prefix(fragments, name.bytes[start..start + wanted.size])
+    prefix_gives_way(fragments, ways, search, wanted, last)
+  }
+
+  ways
+}
+
 fn ways_to_fetch(room: Stockroom, listing: Listing, search: [u8], order: Size) -> List<List<Key>> {
   proved require room.is_on_order(order)
   spec state = State { room, listing, search }
   claim every keys in result { state.is_route(keys, order) }
-
-  fragments = shortest_fragments(
-    room.items[order].name,
-    part => room.find_item(listing, part) == :sole(order),
-  )
-  prove every fragment in fragments { is_word(fragment) } by {
-    part_is_word(room.items[order].name, fragment)
+  claim every wanted: List<u8> {
+    if State { room, listing, search: wanted }.is_sole_match(order) {
+      has_way_within(result, new_letters(search, wanted))
+    }
   }
 
-  prove every fragment in fragments {
-    State { room, listing, search: fragment }.is_sole_match(order)
-  }
-
-  prove every fragment in fragments {
-    state.is_route(retyping(search, fragment) + [Key.fetch], order)
+  prove every fragment: List<u8> {
+    if is_word(fragment) and State { room, listing, search: fragment }.is_sole_match(order) {
+      state.is_route(retyping(search, fragment) + [Key.fetch], order)
+    }
   } by {
     retyping_works(state, fragment, :fetch)
   }
 
-  fragments.map(fragment => retype(search, fragment) + [Key.fetch])
+  name = room.items[order].name
+  ways_to_isolate(name, search, :fetch, part => room.find_item(listing, part) == :sole(order))
 }
 
 fn ways_to_open(game: Game, department: Name) -> List<List<Key>> {
   proved require game.room.departments.has(department)
   spec opened = State { room: game.room, listing: :department(department) }
   claim every keys in result { game.state().after_all(keys) == opened }
-
-  fragments = shortest_fragments(department, part => game.room.find_department(part) is :sole(_))
-  prove every fragment in fragments { is_word(fragment) } by { part_is_word(department, fragment) }
-  prove every fragment in fragments {
-    State { ..game.state(), search: fragment }.after(:open) == opened
+  claim every wanted: List<u8> {
+    if opens(game.room, wanted, department) {
+      has_way_within(result, new_letters(game.search, wanted))
+    }
   }
 
-  prove every fragment in fragments {
-    game.state().after_all(retyping(game.search, fragment) + [Key.open]) == opened
+  prove every fragment: List<u8> {
+    if is_word(fragment) and opens(game.room, fragment, department) {
+      game.state().after_all(retyping(game.search, fragment) + [Key.open]) == opened
+    }
   } by {
     retyping_works(game.state(), fragment, :open)
   }
 
-  fragments.map(fragment => retype(game.search, fragment) + [Key.open])
+  ways_to_isolate(
+    department,
+    game.search,
+    :open,
+    part => game.room.find_department(part) is :sole(_),
+  )
 }
 
 fn ways_by_going_back(game: Game, order: Size) -> List<List<Key>> {
   proved require game.room.is_on_order(order)
   claim every keys in result { game.state().is_route(keys, order) }
+  claim every wanted: List<u8> {
+    if State { room: game.room, search: wanted }.is_sole_match(order) {
+      has_way_within(result, wanted)
+    }
+  }
 
   fetches = ways_to_fetch(game.room, :everything, "", order)
   prove every fetch in fetches { game.state().is_route([Key.back] + fetch, order) } by {
@@ -95,6 +155,17 @@ fn ways_by_going_back(game: Game, order: Size) -> List<List<Key>> {
 fn ways_by_department(game: Game, order: Size) -> List<List<Key>> {
   proved require game.room.is_on_order(order)
   claim every keys in result { game.state().is_route(keys, order) }
+  claim every opener: List<u8> {
+    every wanted: List<u8> {
+      shelf = game.room.items[order].department
+      if opens(game.room, opener, shelf)
+          and State { room: game.room, listing: :department(shelf), search: wanted }.is_sole_match(
+            order
+          ) {
+        has_way_within(result, new_letters(game.search, opener) + wanted)
+      }
+    }
+  }
 
   department = game.room.items[order].department
   openings = ways_to_open(game, department)
@@ -105,7 +176,9 @@ fn ways_by_department(game: Game, order: Size) -> List<List<Key>> {
     in_two_parts(game.state(), opening, fetch)
   }
 
-  openings.flat_map(opening => fetches.map(fetch => opening + fetch))
+  ways = openings.flat_map(opening => fetches.map(fetch => opening + fetch))
+  proof joined_ways_add_up(openings, fetches, ways)
+  ways
 }
 
 // The routes to the item at this position that the keyboard can still type. They search the list
@@ -119,10 +192,33 @@ pub fn routes_to(game: Game, order: Size) -> List<List<Key>> {
     game.state().is_route(route, order) and game.keyboard.lasts_for(route)
   }
 
+  // There's one whenever any keys at all would make that order the sole match.
+  claim every keys: List<Key> {
+    if leads_to(game.state(), keys, order) and game.keyboard.lasts_for(keys) {
+      not result.is_empty()
+    }
+  }
+
   var routes = ways_to_fetch(game.room, game.listing, game.search, order)
   if game.listing is not :everything { routes += ways_by_going_back(game, order) }
   if game.listing != :department(game.room.items[order].department) {
     routes += ways_by_department(game, order)
+  }
+
+  prove every keys: List<Key> {
+    if leads_to(game.state(), keys, order) {
+      has_way_within(routes, letters_needed(game.state(), keys))
+    }
+  } by {
+    where_keys_lead(game.state(), keys)
+  }
+
+  prove every keys: List<Key> {
+    if leads_to(game.state(), keys, order) and game.keyboard.lasts_for(keys) {
+      any route in routes { game.keyboard.lasts_for(route) }
+    }
+  } by {
+    keys_have_letters_needed(game.state(), keys)
   }
 
   routes.retain(route => game.keyboard.can_type(route))
@@ -143,7 +239,27 @@ pub fn follow(edit game: Game, route: [Key]) {
   game.press_all(route) catch _ { panic("a route was refused") }
 }
 
+// Whether the game would take all of these keys, and something would leave its shelf.
+spec fn fills_an_order(game: Game, keys: [Key]) -> Bool {
+  game.keyboard.lasts_for(keys)
+    and game.state().after_all(keys) is some(end)
+    and end.room != game.room
+}
+
 // Whether there are orders left, and none of them can be filled.
 pub fn is_stuck(game: Game) -> Bool {
+  claim never panics
+  claim terminates
+
+  // No keys at all fill an order in a game that's stuck, however many are pressed.
+  claim every keys: List<Key> {
+    if fills_an_order(game, keys) { not result }
+  } by {
+    first_fetch(game, keys)
+  }
+
+  claim if game.state().is_won() { not result }
+  claim result or game.state().is_won() or any keys: List<Key> { fills_an_order(game, keys) }
+
   not game.is_won() and game.room.open_orders().all(order => routes_to(game, order).is_empty())
 }

@@ -3,7 +3,7 @@
 pub type Status = stocked | ordered | fetched
 
 // Any part of a name can be typed.
-pub type Name = Text where it.bytes.all(byte => byte is 'a'..='z')
+pub type Name = Text where not it.is_empty() and it.bytes.all(byte => byte is 'a'..='z')
 
 pub data Item { name: Name, department: Name, status: Status = :stocked }
 

@@ -1,4 +1,4 @@
-// Lemmas for the claims on routes.
+// Why each route works: its keys turn the search into the fragment that it was made for.
 part of routes
 
 // How many letters two searches have in common at their start.
