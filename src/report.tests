@@ -1,4 +1,7 @@
-import ./samples { keys, small_game }
+import random
+import ./app { App }
+import ./round { Level, top_level }
+import ./samples { keys, small_game, terminal_bytes, type_into }
 
 test "each press is put down to the order that it came before, or else to nothing" {
   expect trips(small_game("zcgps"), keys("z<c!g>p!^s")) == [
@@ -17,4 +20,139 @@ test "the verdict says how the presses compare" {
 
 test "giving up early doesn't beat the known solution" {
   expect verdict(small_game("c", "c!"), 5).text == "2 orders went unfilled. There was a way."
+}
+
+// One row of a panel. `typed` is what a terminal sends for the keys that it shows.
+data Row { name: Text, presses: Int, typed: Text }
+
+// What the screen says about the player, or about the known solution.
+data Side { total: Int, rows: List<Row>, unfilled: List<Text>, by_letter: List<Int> }
+
+fn read_number(word: Str) -> Int { word.to_int() else panic("{word} isn't a number") }
+
+fn read_keys(shown: Str) -> Text {
+  shown.replace("Tab", "\t").replace("Esc", "\x1b").replace("←", "\x7f").replace(" ", "")
+}
+
+fn read_row(words: [Str]) -> Row {
+  Row { name: words[0], presses: read_number(words[1]), typed: read_keys(words[2..].join(" ")) }
+}
+
+// Reads the side that's called "You" or "Known" off the screen, as a person would.
+fn read_side(screen: Str, who: Str) -> Side {
+  panel = if who == "You" { 0 } else { 1 }
+  var side = Side { total: -1, rows: [], unfilled: [], by_letter: [] }
+  for line in screen.lines() {
+    if line.starts_with("╭") {
+      side.total = read_number(line.split_text(": ").list()[panel + 1].cut(' ').0)
+    } else if line.starts_with("│") {
+      words = line.split_text("│").list()[1 + 2 * panel].words().list()
+      match words {
+        [] => {}
+        ["✗", name] => side.unfilled.push(name)
+        ["✓", ..] => side.rows.push(read_row(words[1..]))
+        else => side.rows.push(read_row(words))
+      }
+    } else if line.trim().strip_prefix(who) is some(cells) {
+      side.by_letter = cells.words().map(cell => if cell == "·" { 0 } else { read_number(cell) })
+    }
+  }
+
+  side
+}
+
+// What that side should say of these keys. It leaves out the ones that are refused, and watches the
+// shelves to see what's fetched.
+fn expected_side(start: Game, pressed: [Key]) -> Side {
+  var side = Side { total: 0, rows: [], unfilled: [], by_letter: List.filled(26, 0) }
+  blank = Row { name: "(nothing)", presses: 0, typed: "" }
+  var game = start, row = blank
+  for key in pressed {
+    orders = game.room.open_orders()
+    if orders.is_empty() { break }
+
+    game.press(key) catch _ { continue }
+    if orders.first_where(at => game.room.items[at].status is :fetched) is some(at) {
+      side.rows.push(Row { ..row, name: game.room.items[at].name })
+      row = blank
+    } else {
+      row.typed += terminal_bytes([key])
+    }
+
+    if key is :letter(letter) {
+      row.presses += 1
+      side.total += 1
+      side.by_letter[letter - 'a'] += 1
+    }
+  }
+
+  if row.presses > 0 { side.rows.push(row) }
+  for item in game.room.items {
+    if item.status is :ordered { side.unfilled.push(item.name) }
+  }
+
+  side
+}
+
+// Gives up, copies the solution off the screen with Enter after each row, and plays it.
+fn check_shown_solution(number: u32, level: Level) {
+  var app = App.new(Round.new(number, level))
+  known = read_side(type_into(edit app, "\x07").text(), "Known")
+  expect known == expected_side(app.round.start, app.round.solution)
+
+  copied = known.rows.map(row => "{row.typed}\r").join("")
+  screen = type_into(edit app, "\x12{copied}").text()
+  expect screen.contains("All orders filled, in as few presses as the known solution!")
+  expect screen.contains("A B C D E F G H I J K L M N O P Q R S T U V W X Y Z")
+  expect read_side(screen, "You") == known and read_side(screen, "Known") == known
+}
+
+test "the solution as it's shown, typed back in, wins the round" {
+  check_shown_solution(u32(each(0..10)), Level(each(1..=top_level)))
+}
+
+test "the solution as it's shown wins any round" (number: u32, level: Level) {
+  check_shown_solution(number, level)
+}
+
+// Some or all of the known solution, with slips that are erased and a few stray keys.
+fn clumsy_keys(round: Round) -> List<Key> {
+  var rng = random.new(round.number), pressed = List<Key>()
+  strays = keys("aeqz<!>^")
+  for key in round.solution.first_items(rng.below(2 * round.solution.size)) {
+    if rng.below(8) == 0 {
+      pressed.extend([Key.letter(Letter('a' + rng.below(26))), :erase])
+    }
+
+    if rng.below(16) == 0 { pressed.push(strays[rng.below(strays.size)]) }
+    pressed.push(key)
+  }
+
+  pressed
+}
+
+// A player can press any number of keys for one order, and a row has 20 columns for them.
+fn cut_to_fit(row: Row) -> Row {
+  whole = row.typed.replace("\t", " Tab ").replace("\x1b", " Esc ").words().list().join(" ")
+  if whole.size <= 20 { row } else { Row { ..row, typed: read_keys("{whole[..19]}…") } }
+}
+
+fn check_comparison(number: u32, level: Level) {
+  var app = App.new(Round.new(number, level))
+  pressed = clumsy_keys(app.round)
+  screen = type_into(edit app, "{terminal_bytes(pressed)}\x07").text()
+  shown = read_side(screen, "You")
+  player = expected_side(app.round.start, pressed)
+  known = expected_side(app.round.start, app.round.solution)
+  expect read_side(screen, "Known") == known
+  expect screen.contains("Presses {player.total} (known: {known.total})")
+  expect shown == Side { ..player, rows: player.rows.map(row => cut_to_fit(row)) }
+}
+
+test "the comparison has a clumsy player's keys and counts, by order and by letter" {
+  check_comparison(u32(each(0..10)), Level(each(1..=top_level)))
+}
+
+test "the comparison is right for any round" (number: u32, level: Level) {
+  check_comparison(number, level)
 }

@@ -1,11 +1,5 @@
-// A Session runs the view with no terminal.
 import ./round { Round }
-
-fn type_into(edit app: App, keys: Str, size: (Int, Int) = (80, 24)) -> tui.Frame {
-  var session = ui.Session.new(size)
-  session.send_keys(keys, uses_alt: false)
-  session.render((edit provider) => with ui.View = edit provider { show(edit app) })
-}
+import ./samples { terminal_bytes, type_into }
 
 // The text on the screen after these keys are typed into round 1 of level 1.
 fn screen_after(keys: Str) -> Text {
@@ -85,21 +79,7 @@ test "a screen of any size can be drawn" (columns: u8, rows: u8) {
   _ = type_into(edit app, "e", (Int(columns), Int(rows)))
 }
 
-// What a terminal sends for a round's known solution.
-fn solution_bytes(round: Round) -> Text {
-  var typed = ""
-  for key in round.solution {
-    typed.push(match key {
-      :letter(letter) => letter
-      :erase => 0x7f
-      :fetch => '\r'
-      :open => '\t'
-      :back => 0x1b
-    })
-  }
-
-  typed
-}
+fn solution_bytes(round: Round) -> Text { terminal_bytes(round.solution) }
 
 test "the last fetch brings up the comparison, which counts erased letters and outlasts stray keys" {
   screen = screen_after("q\x7f{solution_bytes(Round.new(1, 1))}\rx")
