@@ -4,6 +4,7 @@ import extra/tui { Run }
 import ./game { Game }
 import ./keyboard { Key, Letter, count_presses }
 import ./round { Round }
+import ./rules { in_two_parts }
 import ./styles { run }
 
 const alphabet = "abcdefghijklmnopqrstuvwxyz"
@@ -13,8 +14,21 @@ data Trip { order: Text?, keys: List<Key> }
 
 // Replays keys that this game has accepted before, to see which order each was spent on.
 fn trips(start: Game, keys: [Key]) -> List<Trip> {
+  proved require start.state().after_all(keys) is not none and start.keyboard.lasts_for(keys)
+  claim never panics
+
+  // The rows' counts add up to the total.
+  claim result.sum(trip => count_presses(trip.keys)) == count_presses(keys)
+
   var game = start, done = List<Trip>(), from = 0
   for at, key in keys {
+    invariant start.state().after_all(keys[..at]) == game.state()
+    invariant game.history == start.history + keys[..at]
+      and game.first_keyboard == start.first_keyboard
+    invariant from <= at
+      and done.sum(trip => count_presses(trip.keys)) == count_presses(keys[..from])
+
+    proof in_two_parts(start.state(), keys[..=at], keys[at + 1..])
     order = game.order_in_reach()
     game.press(key) catch _ { panic("a key was refused in its replay") }
     if key is :fetch {
@@ -28,6 +42,8 @@ fn trips(start: Game, keys: [Key]) -> List<Trip> {
 }
 
 pub fn show(round: Round, game: Game) {
+  proved require game.follows_from(round.start)
+
   ui.label("")
   ui.styled_text([verdict(game, count_presses(round.solution))], align: :center)
   ui.row(() => {
