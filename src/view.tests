@@ -1,4 +1,5 @@
 import ./round { Round }
+import ./routes { is_stuck }
 import ./samples { terminal_bytes, type_into }
 
 // The text on the screen after these keys are typed into round 1 of level 1.
@@ -113,4 +114,72 @@ test "reading the help costs nothing, and leaves the round as it was" {
   help = screen_after("?")
   expect help.contains("Every round can be won.") and not help.contains("…")
   expect screen_after("s\tp?abc{each(" ", "?", "\r", "\x1b")}") == screen_after("s\tp")
+}
+
+test "each letter, small or capital, wears its own key" {
+  at = each(0..26)
+  alphabet = each("abcdefghijklmnopqrstuvwxyz", "ABCDEFGHIJKLMNOPQRSTUVWXYZ")
+  var app = App.new(Round.new(1, 1))
+  _ = type_into(edit app, alphabet[at..=at])
+  expect app.game.history == [Key.letter(Letter('a' + at))]
+}
+
+type Action = game(Key) | solve | arrow | question_mark | space | restart | give_up
+type Actions = List<Action> where it.size <= 30
+
+// What README.md says that a key does on each screen. Returns what a terminal sends for it.
+fn act(edit app: App, action: Action) -> Text {
+  screen = app.screen
+  match action {
+    :game(key) => {
+      if screen is :board { app.press(key) }
+      if screen is :help and key is :fetch | :back { app.close_help() }
+      terminal_bytes([key])
+    }
+    :solve => {
+      var typed = ""
+      for key in copy app.round.solution { typed += act(edit app, :game(key)) }
+      typed
+    }
+    :arrow => {
+      if screen is :board { app.press_arrow() }
+      "\x1b[C"
+    }
+    :question_mark => {
+      if screen is :help { app.close_help() } else { app.open_help() }
+      "?"
+    }
+    :space => {
+      if screen is :report { app.next_round() } else { app.close_help() }
+      " "
+    }
+    :restart => {
+      if screen is not :help { app.restart() }
+      "\x12"
+    }
+    :give_up => {
+      if screen is :board { app.end_round() }
+      "\x07"
+    }
+  }
+}
+
+test "in a burst of keys, each acts once, on the screen that the one before it left" (
+  actions: Actions,
+) {
+  var app = App.new(Round.new(1, 1)), expected = copy app, typed = ""
+  for action in actions { typed += act(edit expected, action) }
+
+  _ = type_into(edit app, typed)
+  expect app == expected
+}
+
+test "the stuck notice is on the screen just when the game is stuck" {
+  var app = App.new(Round.new(2, each(1..=top_level)))
+  for letter in "abcdefghijklmnopqrstuvwxyz".chars {
+    screen = type_into(edit app, "{letter}{letter}{letter}\x1b").text()
+    expect screen.contains("No order can be reached") == is_stuck(app.game)
+  }
+
+  expect is_stuck(app.game)
 }
