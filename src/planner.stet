@@ -21,7 +21,6 @@ pub fn plan_solution(edit rng: Rng, room: Stockroom) -> List<Key>? {
   var game = Game.new(room, Keyboard.new(max_presses)), departments = room.departments
   spec first = game
   rng.shuffle(edit departments)
-  prove every item in room.items { departments.has(item.department) }
   for turn, department in departments {
     invariant game.follows_from(first)
     invariant every item in game.room.items {

@@ -79,6 +79,7 @@ fn keyboard_for(solution: [Key]) -> Keyboard {
 
   var worn = Keyboard.new(1)
   for at, key in solution {
+    // A letter that has been met has the presses for the whole solution.
     invariant every letter: Letter {
       worn.left(letter) >= 1
         and if solution[..at].has(:letter(letter)) {

@@ -1,4 +1,7 @@
 // Finds routes. A route is the keys that fill one order, from where a game stands now.
+//
+// Each `ways_` function claims that its ways work, and that whatever search a player could use in
+// their place, one of them needs no more of any letter.
 import ./game { Game }
 import ./keyboard { Key, Letter, is_word, presses_of, spell, spelling }
 import ./rules { State, in_two_parts }
@@ -72,15 +75,12 @@ fn ways_to_isolate(
   }
 
   fragments = shortest_fragments(name, isolates)
-  prove every fragment in fragments { is_word(fragment) } by { part_is_word(name, fragment) }
   ways = fragments.map(fragment => retype(search, fragment) + [last])
   prove every wanted: List<u8> {
     if name.bytes.contains(wanted) and isolates(wanted) {
       has_way_within(ways, new_letters(search, wanted))
     }
   } by {
-    start = start_in(name, wanted)
-    prove has_prefix(fragments, name.bytes[start..start + wanted.size])
     prefix_gives_way(fragments, ways, search, wanted, last)
   }
 
@@ -158,10 +158,8 @@ fn ways_by_department(game: Game, order: Size) -> List<List<Key>> {
   claim every opener: List<u8> {
     every wanted: List<u8> {
       shelf = game.room.items[order].department
-      if opens(game.room, opener, shelf)
-          and State { room: game.room, listing: :department(shelf), search: wanted }.is_sole_match(
-            order
-          ) {
+      searched = State { room: game.room, listing: :department(shelf), search: wanted }
+      if opens(game.room, opener, shelf) and searched.is_sole_match(order) {
         has_way_within(result, new_letters(game.search, opener) + wanted)
       }
     }
@@ -258,6 +256,7 @@ pub fn is_stuck(game: Game) -> Bool {
     first_fetch(game, keys)
   }
 
+  // A game that no keys can fill an order in is always stuck, unless it's won.
   claim if game.state().is_won() { not result }
   claim result or game.state().is_won() or any keys: List<Key> { fills_an_order(game, keys) }
 

@@ -53,11 +53,5 @@ proof fn retyping_works(state: State, wanted: [u8], key: Key) {
   kept = shared_size(state.search, wanted)
   erasing_shortens(state, kept)
   spelling_appends(State { ..state, search: state.search[..kept] }, wanted[kept..])
-  in_two_parts(state, erasing(state.search[kept..]), spelling(wanted[kept..]))
   prove state.search[..kept] + wanted[kept..] == wanted
-}
-
-proof fn part_is_word(name: [u8], fragment: [u8]) {
-  require is_word(name), name.contains(fragment)
-  claim is_word(fragment)
 }

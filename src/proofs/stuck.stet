@@ -34,16 +34,6 @@ spec fn leads_to(start: State, keys: [Key], order: Int) -> Bool {
   not keys.has(:fetch) and start.after_all(keys) is some(end) and end.is_sole_match(order)
 }
 
-spec fn start_in(name: [u8], fragment: [u8]) -> Int {
-  require not name.is_empty(), name.contains(fragment)
-  claim 0 <= result < name.size and result + fragment.size <= name.size
-  claim name[result..result + fragment.size] == fragment
-
-  prove if fragment.is_empty() { appears_at(name, fragment, 0) }
-
-  range_list(0, name.size).find_where(at => appears_at(name, fragment, at)) else 0
-}
-
 // The search at the last open key.
 spec fn last_opener(start: State, keys: [Key]) -> [u8] {
   key = keys.last() else return []
@@ -74,10 +64,6 @@ proof fn prefix_costs_no_more(search: [u8], short: [u8], long: [u8], letter: Let
     <= uses_of(letter, new_letters(search, short)) + uses_of(letter, long[short.size..])
 
   prove shared_size(search, short) == min(shared_size(search, long), short.size)
-
-  if shared_size(search, long) <= short.size {
-    prove new_letters(search, long) == new_letters(search, short) + long[short.size..]
-  }
 }
 
 proof fn prefix_gives_way(
@@ -101,8 +87,6 @@ proof fn prefix_gives_way(
       spelling_costs(new_letters(search, fragments[at]), letter)
       prefix_costs_no_more(search, fragments[at], wanted, letter)
     }
-
-    prove is_within(ways[at], new_letters(search, wanted))
   }
 }
 
@@ -149,7 +133,6 @@ proof fn what_keys_cost(start: State, keys: [Key], letter: Letter) {
   if keys.last() is some(key) {
     earlier = keys[..keys.size - 1]
     what_keys_cost(start, earlier, letter)
-    prove pressed == presses_of(letter, earlier) + Int(key == :letter(letter))
     if start.after_all(earlier) is some(before) and before.after(key) is some(end) {
       if key is :letter(_) {
         prefix_costs_no_more(start.search, before.search, end.search, letter)
@@ -181,7 +164,5 @@ proof fn first_fetch(game: Game, keys: [Key]) {
   }
 
   where_keys_lead(game.state(), keys[..size])
-  prove size < keys.size
   in_two_parts(game.state(), keys[..=size], keys[size + 1..])
-  prove game.state().after_all(keys[..=size]) is not none
 }
