@@ -20,7 +20,7 @@ The spec leaves these open. Each says what the game does today.
 - Every letter starts with at least one press, even if the known solution doesn't use it.
 - Every round defeats one hasty player, who always takes the first of the cheapest ways to fill an order.
 - Being stuck doesn't end a round. The player chooses to start again or to give up, and either is allowed at any time.
-- Starting again puts back the orders along with the presses.
+- Starting again puts back the orders along with the presses. Once the comparison is showing, that's the only way back into the round.
 - A win goes up a level, to 5 at most, and a loss stays at its level. The levels have 5, 7, 8, 10 and 12 orders. The next round has the next number, and 0 follows 4294967295.
 - The comparison has a row of keys for each order, and leaves out the Enter that ends each. A player's row that's too long ends in "…", and its count still has every press.
 - Capitals count as their letters. Pastes are ignored, and so are the game's keys while the window is too small.
