@@ -260,5 +260,10 @@ pub fn is_stuck(game: Game) -> Bool {
   claim if game.state().is_won() { not result }
   claim result or game.state().is_won() or any keys: List<Key> { fills_an_order(game, keys) }
 
+  // Any route is an example of keys that fill an order.
+  prove every order in game.room.open_orders() {
+    if routes_to(game, order).first() is some(route) { fills_an_order(game, route) }
+  }
+
   not game.is_won() and game.room.open_orders().all(order => routes_to(game, order).is_empty())
 }
