@@ -156,3 +156,17 @@ test "the comparison has a clumsy player's keys and counts, by order and by lett
 test "the comparison is right for any round" (number: u32, level: Level) {
   check_comparison(number, level)
 }
+
+fn letters_in(typed: Str) -> Text { typed.bytes.filter(byte => byte is 'a'..='z').utf8_lossy() }
+
+test "a long row still has every press" {
+  (typed, presses) = each(
+    ("q{"\x7f".repeat(25)}ed", "qed"),
+    ("\x1b\x1b\x1b\x1b\x1bhe", "he"),
+    ("z\x1bx\x1bj\x1bs\tm", "zxjsm"),
+    ("abcfgijklmnopqruvwxyz\x1bed", "abcfgijklmnopqruvwxyzed"),
+  )
+  var app = App.new(Round.new(1, 1))
+  shown = read_side(type_into(edit app, "{typed}\r\x07").text(), "You")
+  expect shown.rows.map(row => letters_in(row.typed)) == [presses]
+}
