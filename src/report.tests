@@ -170,3 +170,50 @@ test "a long row still has every press" {
   shown = read_side(type_into(edit app, "{typed}\r\x07").text(), "You")
   expect shown.rows.map(row => letters_in(row.typed)) == [presses]
 }
+
+// The known solution, with bursts of other keys between its orders. Any of those may be held down.
+fn frantic_keys(round: Round) -> List<Key> {
+  var rng = random.new(round.number), pressed = List<Key>()
+  letters = keys(alphabet).filter(key => rng.below(8) == 0 or not round.solution.has(key))
+  strays = letters + keys("<<<!>^")
+  for key in round.solution {
+    pressed.push(key)
+    if key is not :fetch or rng.below(3) > 0 { continue }
+
+    for _ in 0..rng.below(1 << rng.below(8)) {
+      pressed.grow_by(1 + rng.below(5), strays[rng.below(strays.size)])
+    }
+
+    pressed.grow_by(rng.below(40), :erase)
+  }
+
+  pressed
+}
+
+fn presses_alone(side: Side) -> Side {
+  Side { ..side, rows: side.rows.map(row => Row { ..row, typed: letters_in(row.typed) }) }
+}
+
+fn check_every_press(round: Round, pressed: [Key], columns: Int) {
+  var app = App.new(round)
+  screen = type_into(edit app, "{terminal_bytes(pressed)}\x07", (columns, 24)).text()
+  expect presses_alone(read_side(screen, "You"))
+    == presses_alone(expected_side(round.start, pressed))
+  expect read_side(screen, "Known") == expected_side(round.start, round.solution)
+  expect screen.contains("quit") and not screen.contains("…")
+}
+
+test "whatever is pressed, each press is shown beside its order" (
+  number: u32,
+  level: Level,
+  more_columns: u8,
+) {
+  round = Round.new(number, level)
+  check_every_press(round, frantic_keys(round), 80 + more_columns % 16)
+}
+
+test "there's room for a whole keyboard's presses, above the longest list of orders" {
+  // The last has 42 presses, which is more than two rows hold.
+  round = Round.new(u32(each(0, 1, 3697)), top_level)
+  check_every_press(round, keys(alphabet.repeat(3)).flat_map(key => [key, Key.back]), 80)
+}
