@@ -22,6 +22,6 @@ The spec leaves these open. Each says what the game does today.
 - Being stuck doesn't end a round. The player chooses to start again or to give up, and either is allowed at any time.
 - Starting again puts back the orders along with the presses. Once the comparison is showing, that's the only way back into the round.
 - A win goes up a level, to 5 at most, and a loss stays at its level. The levels have 5, 7, 8, 10 and 12 orders. The next round has the next number, and 0 follows 4294967295.
-- The comparison has a row of keys for each order, and leaves out the Enter that ends each. A player's row that's too long ends in "…", and its count still has every press.
+- The comparison has a row of keys for each order, and leaves out the Enter that ends each. A row that's too long is starred and shows only its letters, which go on to more lines if need be. No press is ever left out.
 - Capitals count as their letters. Pastes are ignored, and so are the game's keys while the window is too small.
 - Nothing is saved between runs.

@@ -9,6 +9,10 @@ import ./styles { run }
 
 const alphabet = "abcdefghijklmnopqrstuvwxyz"
 
+// A panel's border and padding, and the order and the count that begin each of its rows.
+const frame_columns = 4
+const label_columns = 16
+
 // The keys between one fetch and the next. `order` is none for presses after the last fetch.
 data Trip { order: Text?, keys: List<Key> }
 
@@ -41,14 +45,20 @@ fn trips(start: Game, keys: [Key]) -> List<Trip> {
   done
 }
 
-pub fn show(round: Round, game: Game) {
+pub fn show(round: Round, game: Game, columns: Size) {
   proved require game.follows_from(round.start)
 
-  ui.label("")
+  played = trips(round.start, game.history)
+  planned = trips(round.start, round.solution)
+  key_columns = columns / 2 - frame_columns - label_columns
+
+  // This blank row gives way if the presses need it.
+  ui.column(height: :at_most(1), () => ui.spacer())
   ui.styled_text([verdict(game, count_presses(round.solution))], align: :center)
   ui.row(() => {
-    ui.panel("You: {in_presses(game.presses())}", width: :fill, padding: (1, 0), () => {
-      for trip in trips(round.start, game.history) { trip_row(trip) }
+    note = if played.all(trip => trip.fits(key_columns)) { "" } else { " (* letters only)" }
+    ui.panel("You: {in_presses(game.presses())}{note}", width: :fill, padding: (1, 0), () => {
+      for trip in played { trip_rows(trip, key_columns) }
       for at in game.room.open_orders() {
         ui.label("✗ {game.room.items[at].name}", style: styles.bad)
       }
@@ -56,7 +66,7 @@ pub fn show(round: Round, game: Game) {
 
     known = in_presses(count_presses(round.solution))
     ui.panel("Known solution: {known}", width: :fill, padding: (1, 0), () => {
-      for trip in trips(round.start, round.solution) { trip_row(trip) }
+      for trip in planned { trip_rows(trip, key_columns) }
     })
   })
 
@@ -83,19 +93,34 @@ fn verdict(game: Game, known: Size) -> Run {
 
 fn in_presses(count: Int) -> Text { count.with_noun("press", "presses") }
 
-fn trip_row(trip: Trip) {
+fn Trip.fits(self, key_columns: Int) -> Bool {
+  key_names(@keys).sum(name => name.text.char_count()) <= key_columns
+}
+
+// There's no limit to the free keys, so a trip that doesn't fit on one row leaves them out. Its
+// presses go on as many rows as they need.
+fn trip_rows(trip: Trip, key_columns: Int) {
   name = if trip.order is some(order) { "✓ {order}" } else { "  (nothing)" }
   cost = "{count_presses(trip.keys)}"
-  var runs: List<Run> = [run("{name.pad_end(11)} {cost.pad_start(2)}  ")]
-  for at, key in trip.keys {
-    if at > 0 and (key is :open | :back or trip.keys[at - 1] is :open | :back) {
-      runs.push(run(" "))
-    }
+  is_whole = trip.fits(key_columns)
+  mark = if is_whole { "" } else { "*" }
+  shown = trip.keys.filter(key => is_whole or key is :letter(_))
+  ui.row(() => {
+    ui.label("{name.pad_end(11)} {cost.pad_start(2)}{mark}", width: :fixed(label_columns))
+    ui.column(() => {
+      for keys in shown.chunks(key_columns) { ui.styled_text(key_names(keys), wraps: false) }
+    })
+  })
+}
 
+fn key_names(keys: [Key]) -> List<Run> {
+  var runs = List<Run>()
+  for at, key in keys {
+    if at > 0 and (key is :open | :back or keys[at - 1] is :open | :back) { runs.push(run(" ")) }
     runs.push(key_name(key))
   }
 
-  ui.styled_text(runs, wraps: false)
+  runs
 }
 
 fn key_name(key: Key) -> Run {

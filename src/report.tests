@@ -23,7 +23,7 @@ test "giving up early doesn't beat the known solution" {
 }
 
 // One row of a panel. `typed` is what a terminal sends for the keys that it shows.
-data Row { name: Text, presses: Int, typed: Text }
+data Row { name: Text, presses: Int, typed: Text, is_starred: Bool = false }
 
 // What the screen says about the player, or about the known solution.
 data Side { total: Int, rows: List<Row>, unfilled: List<Text>, by_letter: List<Int> }
@@ -35,7 +35,12 @@ fn read_keys(shown: Str) -> Text {
 }
 
 fn read_row(words: [Str]) -> Row {
-  Row { name: words[0], presses: read_number(words[1]), typed: read_keys(words[2..].join(" ")) }
+  Row {
+    name: words[0],
+    presses: read_number(words[1].trim_suffix("*")),
+    typed: read_keys(words[2..].join(" ")),
+    is_starred: words[1].ends_with("*"),
+  }
 }
 
 // Reads the side that's called "You" or "Known" off the screen, as a person would.
@@ -49,6 +54,7 @@ fn read_side(screen: Str, who: Str) -> Side {
       words = line.split_text("│").list()[1 + 2 * panel].words().list()
       match words {
         [] => {}
+        [more] => side.rows[side.rows.size - 1].typed += more
         ["✗", name] => side.unfilled.push(name)
         ["✓", ..] => side.rows.push(read_row(words[1..]))
         else => side.rows.push(read_row(words))
@@ -131,10 +137,16 @@ fn clumsy_keys(round: Round) -> List<Key> {
   pressed
 }
 
+fn letters_in(typed: Str) -> Text { typed.bytes.filter(byte => byte is 'a'..='z').utf8_lossy() }
+
 // A player can press any number of keys for one order, and a row has 20 columns for them.
-fn cut_to_fit(row: Row) -> Row {
+fn made_to_fit(row: Row) -> Row {
   whole = row.typed.replace("\t", " Tab ").replace("\x1b", " Esc ").words().list().join(" ")
-  if whole.size <= 20 { row } else { Row { ..row, typed: read_keys("{whole[..19]}…") } }
+  if whole.size <= 20 {
+    row
+  } else {
+    Row { ..row, typed: letters_in(row.typed), is_starred: true }
+  }
 }
 
 fn check_comparison(number: u32, level: Level) {
@@ -146,7 +158,8 @@ fn check_comparison(number: u32, level: Level) {
   known = expected_side(app.round.start, app.round.solution)
   expect read_side(screen, "Known") == known
   expect screen.contains("Presses {player.total} (known: {known.total})")
-  expect shown == Side { ..player, rows: player.rows.map(row => cut_to_fit(row)) }
+  expect shown == Side { ..player, rows: player.rows.map(row => made_to_fit(row)) }
+  expect screen.contains("(* letters only)") == shown.rows.any(row => row.is_starred)
 }
 
 test "the comparison has a clumsy player's keys and counts, by order and by letter" {
@@ -156,8 +169,6 @@ test "the comparison has a clumsy player's keys and counts, by order and by lett
 test "the comparison is right for any round" (number: u32, level: Level) {
   check_comparison(number, level)
 }
-
-fn letters_in(typed: Str) -> Text { typed.bytes.filter(byte => byte is 'a'..='z').utf8_lossy() }
 
 test "a long row still has every press" {
   (typed, presses) = each(
@@ -169,6 +180,19 @@ test "a long row still has every press" {
   var app = App.new(Round.new(1, 1))
   shown = read_side(type_into(edit app, "{typed}\r\x07").text(), "You")
   expect shown.rows.map(row => letters_in(row.typed)) == [presses]
+}
+
+test "a row keeps its free keys for as long as the window has room for them" {
+  (columns, room) = each((80, 20), (81, 20), (120, 40))
+  extra = each(0, 1)
+  typed = "q{"\x7f".repeat(room + extra - 3)}ed"
+  var app = App.new(Round.new(1, 1))
+  screen = type_into(edit app, "{typed}\r\x07", (columns, 24)).text()
+  is_starred = extra > 0
+  expect read_side(screen, "You").rows == [
+    Row { name: "seeds", presses: 3, typed: if is_starred { "qed" } else { typed }, is_starred },
+  ]
+  expect screen.contains("You: 3 presses (* letters only)") == is_starred
 }
 
 // The known solution, with bursts of other keys between its orders. Any of those may be held down.
@@ -191,7 +215,10 @@ fn frantic_keys(round: Round) -> List<Key> {
 }
 
 fn presses_alone(side: Side) -> Side {
-  Side { ..side, rows: side.rows.map(row => Row { ..row, typed: letters_in(row.typed) }) }
+  Side {
+    ..side,
+    rows: side.rows.map(row => Row { ..row, typed: letters_in(row.typed), is_starred: false }),
+  }
 }
 
 fn check_every_press(round: Round, pressed: [Key], columns: Int) {

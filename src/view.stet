@@ -45,7 +45,7 @@ pub fn show(edit app: App) {
       match app.screen {
         :help => explain(edit app)
         :board => play(edit app)
-        :report => review(edit app)
+        :report => review(edit app, columns)
       }
     }
 
@@ -109,8 +109,8 @@ fn play(edit app: App) {
 }
 
 // No letter does anything here, and nor does Enter, so one key too many can't skip the comparison.
-fn review(edit app: App) {
-  report.show(app.round, app.game)
+fn review(edit app: App, columns: Size) {
+  report.show(app.round, app.game, columns)
   key_help([("Space", "next round"), ("^R", "play this one again"), ("^Q", "quit")])
   if ui.is_pressed(:char(' ')) { app.next_round() }
   if ui.is_pressed(:char('r'), mods: :ctrl) { app.restart() }
