@@ -183,3 +183,19 @@ test "the stuck notice is on the screen just when the game is stuck" {
 
   expect is_stuck(app.game)
 }
+
+// The search that the help quotes for a key, and the name that it says that search finds.
+fn help_example(key: Str) -> (Text, Text) {
+  help = screen_after("?")
+  line = help.lines().first_where(line => line.contains("  {key}  ")) else panic("there's no {key}")
+  [_, search, rest] = line.split('"').list() else panic("{key} has no example")
+  name = rest.cut('.').0.words().last() else panic("{key}'s example finds nothing")
+  (search, name.lower_ascii())
+}
+
+test "the help's example of a search finds its item" {
+  (search, name) = help_example("A to Z")
+  var app = App.new(Round.new(4, top_level))
+  expect type_into(edit app, "").text().contains(" {name} ")
+  expect type_into(edit app, search).text().contains("1 match.")
+}
