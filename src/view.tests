@@ -1,3 +1,7 @@
+import random
+import ./catalog { deal_stockroom }
+import ./game { Game }
+import ./keyboard { Keyboard, spell }
 import ./round { Round }
 import ./routes { is_stuck }
 import ./samples { terminal_bytes, type_into }
@@ -198,4 +202,22 @@ test "the help's example of a search finds its item" {
   var app = App.new(Round.new(4, top_level))
   expect type_into(edit app, "").text().contains(" {name} ")
   expect type_into(edit app, search).text().contains("1 match.")
+}
+
+// No round has fewer presses than this game, or more names to get in the way.
+fn hardest_game_after(search: Str) -> Game {
+  var rng = random.new(0), room = deal_stockroom(edit rng, 100, 100)
+  for edit item in room.items { item.status = :ordered }
+
+  var game = Game.new(room, Keyboard.new(1))
+  game.press_all(spell(search))
+  game
+}
+
+test "the help's examples work at the start of any round that has their names" {
+  (search, item) = help_example("A to Z")
+  expect hardest_game_after(search).order_in_reach() == item
+
+  (opener, department) = help_example("Tab")
+  expect hardest_game_after(opener).department_to_open() == department
 }
