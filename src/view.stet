@@ -19,7 +19,7 @@ const story = """
   """
 
 const controls: List<(Text, Text)> = [
-  ("A to Z", "Search for any part of a name: \"mm\" finds the hammer."),
+  ("A to Z", "Search for any part of a name: \"mb\" finds the thimble."),
   ("Enter", "Fetch an order, if it's the only match in the open list."),
   ("", "It leaves its shelf, and is out of the way of the others."),
   ("Tab", "Open the only department that matches: \"rd\" for GARDEN."),
