@@ -50,3 +50,11 @@ test "a round or a level that's out of range is refused" {
   Env.arguments = [each("-1", "4294967296", "--level=0", "--level=6")]
   expect main() == 2 and Stdout.out.is_empty()
 }
+
+test "Esc and a quick letter are two keys" {
+  run_as_written()
+  Env.arguments = ["1"]
+  Stdin.after(1s, " s\t\x1bed\r")
+  Stdin.after(2s, "\x11")
+  expect main() == 0 and Stdout.out.contains("Fetched the seeds.")
+}

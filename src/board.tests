@@ -1,0 +1,102 @@
+import random
+import ./round { Level, Round, top_level }
+import ./samples { keys, terminal_bytes, type_into }
+
+// The words in one of the two panels, a row at a time.
+fn panel_rows(screen: Str, panel: Size) -> List<Text> {
+  rows = screen.lines().filter(line => line.starts_with("│"))
+  rows
+    .map(line => line.split_text("│").list()[1 + 2 * panel].words().list().join(" "))
+    .filter(row => not row.is_empty())
+}
+
+fn check_keyboard(screen: Str, app: App) {
+  for letter in "abcdefghijklmnopqrstuvwxyz".bytes {
+    spent = app.game.history.count(key => key == :letter(Letter(letter)))
+    left = app.round.start.keyboard.presses[letter - 'a'] - spent
+    key = "{Char(letter)} {"●".repeat(left)}{"○".repeat(spent)} ".upper_ascii()
+    expect screen.replace("\n", " ").contains(key)
+  }
+}
+
+fn check_orders(screen: Str, game: Game) {
+  wanted = game.room.items.filter(item => item.status is not :stocked)
+  rows = panel_rows(screen, 0)
+  expect rows[0] == "{wanted.count(item => item.status is :ordered)} to fill"
+  expect rows[1..]
+    == wanted.map(item => "{if item.status is :fetched { "✓" } else { "▸" }} {item.name}")
+}
+
+fn check_shelves(screen: Str, game: Game) {
+  rows = panel_rows(screen, 1).map(row => row.replace("▸ ", "▸"))
+  for column, department in game.room.departments {
+    shown = rows.map(row => "{row.words().list()[column]}")
+    items = game.room.items.filter(item => item.department == department)
+    expect shown[0] == department.upper_ascii()
+    expect shown[1..] == items.map(item => match item.status {
+      :stocked => "{item.name}"
+      :ordered => "▸{item.name}"
+      :fetched => "·"
+    })
+  }
+}
+
+// What Enter and Tab are said to do is compared with pressing them.
+fn check_outlook(frame: tui.Frame, game: Game) {
+  count = game.room.items.count(item => {
+    is_listed = game.listing is :everything or game.listing == :department(item.department)
+    is_listed and item.status is not :fetched and item.name.bytes.contains(game.search)
+  })
+
+  var expected = "  {count} {if count == 1 { "match" } else { "matches" }}."
+  for key in keys("!>") {
+    var next = game
+    next.press(key) catch _ { continue }
+    for at, item in next.room.items {
+      if item != game.room.items[at] { expected += " Enter fetches the {item.name}." }
+    }
+
+    if key is :open and next.listing is :department(name) {
+      expected += " Tab opens {name.upper_ascii()}."
+    }
+  }
+
+  expect frame.text().lines().has(expected)
+
+  // The first row that's highlighted is the title bar.
+  marked = ui.highlighted_text(frame).lines()[1..].join(" ")
+  expect marked.count(game.search.utf8_lossy()) == count
+}
+
+fn check_board(frame: tui.Frame, app: App) {
+  screen = frame.text()
+  game = app.game
+  check_keyboard(screen, app)
+  check_orders(screen, game)
+  check_shelves(screen, game)
+
+  place = if game.listing is :department(name) { name.upper_ascii() } else { "everything" }
+  expect screen.contains("Search {place}: {game.search.utf8_lossy()}█")
+  if app.notice is none and not game.search.is_empty() and not is_stuck(game) {
+    check_outlook(frame, game)
+  }
+}
+
+// Plays all but the end of the known solution, and then some keys at random.
+fn check_after_each_key(number: u32, level: Level) {
+  var rng = random.new(number), app = App.new(Round.new(number, level))
+  var pressed = copy app.round.solution[..app.round.solution.size - 1]
+  options = keys("abcdefghijklmnopqrstuvwxyz<<<<<<>>^^^^")
+  for _ in 0..10 { pressed.push(options[rng.below(options.size)]) }
+
+  for key in pressed {
+    frame = type_into(edit app, terminal_bytes([key]))
+    check_board(frame, app)
+  }
+}
+
+test "the board shows the game as it stands" { check_after_each_key(1, Level(each(1..=top_level))) }
+
+test "the board is right for any round" (number: u32, level: Level) {
+  check_after_each_key(number, level)
+}
