@@ -37,6 +37,8 @@ pub fn App.new(take round: Round) -> App {
 }
 
 pub fn App.press(edit self, key: Key) {
+  // No caller can spend a press behind the help, or add to an attempt that has ended.
+  proved require @screen is :board
   claim never panics
 
   // A key reaches the game once, and one that's refused changes only the notice.
@@ -47,7 +49,7 @@ pub fn App.press(edit self, key: Key) {
     identical(@game, before)
   }
 
-  // The player is told of each refusal and each item that's fetched, and of nothing else.
+  // There's a notice of each refusal and each item that's fetched, and of nothing else.
   claim match @notice {
     some(:refused(_)) => not before.accepts(key)
     some(:fetched(name)) => key is :fetch
@@ -74,7 +76,7 @@ pub fn App.press(edit self, key: Key) {
 }
 
 pub fn App.press_arrow(edit self) {
-  claim @screen == old @screen
+  claim @screen == old @screen and @notice == :dead_arrow
 
   @notice = :dead_arrow
 }
@@ -106,6 +108,8 @@ pub fn App.restart(edit self) {
 
 // A win goes up a level, and a loss gets another round at the same one.
 pub fn App.next_round(edit self) {
+  // No caller can go on without ending the attempt, which brings up the comparison.
+  proved require @screen is :report
   claim never panics
   claim @is_at_start() and @round.number == (old @round.number + 1) % (1 << 32)
   claim @round.level

@@ -32,6 +32,25 @@ pub type Refusal =
   | no_department
   | several_departments
 
+spec fn is_reason(state: State, key: Key, refusal: Refusal) -> Bool {
+  items = state.room.items
+  departments = state.room.departments
+  match refusal {
+    :worn_out(letter) => key == :letter(letter)
+    :no_item => key is :fetch and every item in items { not state.is_match(item) }
+    :several_items => key is :fetch
+      and any at, item in items { state.is_match(item) and not state.is_sole_match(at) }
+    :not_ordered(name) => key is :fetch and any at, item in items {
+      state.is_sole_match(at) and item.name == name and item.status is :stocked
+    }
+    :no_department => key is :open
+      and every name in departments { not name.bytes.contains(state.search) }
+    :several_departments => key is :open and any at, name in departments {
+      name.bytes.contains(state.search) and not state.is_sole_department(at)
+    }
+  }
+}
+
 pub fn Game.new(take room: Stockroom, worn: Keyboard) -> Game {
   proved require room.has_every_shelf()
 
@@ -86,6 +105,9 @@ pub fn Game.press(edit self, key: Key) {
     :open => any at in 0..(old @room.departments.size) { before.is_sole_department(at) }
     :erase | :back => true
   }
+
+  // The reason that's given for a refusal is true.
+  claim if fails Refusal(refusal) { is_reason(before, key, refusal) }
 
   // A letter goes on the end of the search, and erasing takes off just one. The others clear it.
   claim if succeeds {

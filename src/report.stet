@@ -16,6 +16,10 @@ const label_columns = 16
 // The keys between one fetch and the next. `order` is none for presses after the last fetch.
 data Trip { order: Text?, keys: List<Key> }
 
+spec fn Trip.with_fetch(self) -> [Key] {
+  if @order is none { @keys } else { @keys + [Key.fetch] }
+}
+
 // Replays keys that this game has accepted before, to see which order each was spent on.
 fn trips(start: Game, keys: [Key]) -> List<Trip> {
   proved require start.state().after_all(keys) is not none and start.keyboard.lasts_for(keys)
@@ -24,6 +28,10 @@ fn trips(start: Game, keys: [Key]) -> List<Trip> {
   // The rows' counts add up to the total.
   claim result.sum(trip => count_presses(trip.keys)) == count_presses(keys)
 
+  // They have the very keys that were pressed, in order, and are split at each fetch.
+  claim result.flat_map(trip => trip.with_fetch()).is_prefix_of(keys)
+  claim every trip in result { not trip.keys.has(:fetch) }
+
   var game = start, done = List<Trip>(), from = 0
   for at, key in keys {
     invariant start.state().after_all(keys[..at]) == game.state()
@@ -31,6 +39,8 @@ fn trips(start: Game, keys: [Key]) -> List<Trip> {
       and game.first_keyboard == start.first_keyboard
     invariant from <= at
       and done.sum(trip => count_presses(trip.keys)) == count_presses(keys[..from])
+    invariant done.flat_map(trip => trip.with_fetch()) == keys[..from]
+    invariant not keys[from..at].has(:fetch) and every trip in done { not trip.keys.has(:fetch) }
 
     proof in_two_parts(start.state(), keys[..=at], keys[at + 1..])
     order = game.order_in_reach()

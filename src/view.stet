@@ -82,6 +82,8 @@ fn explain(edit app: App) {
 }
 
 fn play(edit app: App) {
+  proved require app.screen is :board
+
   ui.intercept_keys(event => {
     if event is :key(:up | :down | :left | :right, _) {
       app.press_arrow()
@@ -110,6 +112,8 @@ fn play(edit app: App) {
 
 // No letter does anything here, and nor does Enter, so one key too many can't skip the comparison.
 fn review(edit app: App, columns: Size) {
+  proved require app.screen is :report
+
   report.show(app.round, app.game, columns)
   key_help([("Space", "next round"), ("^R", "play this one again"), ("^Q", "quit")])
   if ui.is_pressed(:char(' ')) { app.next_round() }
