@@ -6,6 +6,9 @@ The spec leaves these open. Each says what the game does today.
 - **Must orders be filled in the order listed?** No, in any order.
 - **Which keys wear out, and count as presses?** Only the letters. Enter, Tab, Backspace and Esc are free.
 - **Must the known solution be the shortest?** No. It's a good one, and a player can sometimes beat it.
+- **Should the comparison show the Enter that ends each row?** It doesn't, though it shows Tab and Esc. A player who copies the solution has to add it.
+- **Should a win count once the solution has been seen?** It does. A player can give up, start again, copy the solution and go up a level. Only the last attempt counts, so replaying a round that was won and giving up loses that level. Counting just the first attempt to end would stop both.
+- **Should Alt and a letter be ignored?** They're read as Esc and that letter, which closes the department and spends a press. Some terminals send that for Alt and an arrow. Ignoring it would also lose an Esc and a letter that arrive within 50 ms, as they can over a slow link.
 
 ## Rules that must always hold
 1. I get an item only when it's the sole match in the open list, and I always get it then if it's on order.
@@ -19,9 +22,9 @@ The spec leaves these open. Each says what the game does today.
 - Fetching an item or opening a department clears the search. A department stays open until Esc, or until Tab opens another.
 - Every letter starts with at least one press, even if the known solution doesn't use it.
 - Every round defeats one hasty player, who always takes the first of the cheapest ways to fill an order.
-- Being stuck doesn't end a round. The player chooses to start again or to give up, and either is allowed at any time.
+- Being stuck doesn't end a round. The player chooses to start again or to give up, and either is allowed at any time. The stuck notice takes the place of every other message, and comes only when no order at all is in reach, which can be well after the round was lost.
 - Starting again puts back the orders along with the presses. Once the comparison is showing, that's the only way back into the round.
 - A win goes up a level, to 5 at most, and a loss stays at its level. The levels have 5, 7, 8, 10 and 12 orders. The next round has the next number, and 0 follows 4294967295.
-- The comparison has a row of keys for each order, and leaves out the Enter that ends each. A row that's too long is starred and shows only its letters, which go on to more lines if need be. No press is ever left out.
+- The comparison has a row of keys for each order. A row that's too long is starred and shows only its letters, which go on to more lines if need be. No press is ever left out.
 - Capitals count as their letters. Pastes are ignored, and so are the game's keys while the window is too small.
 - Nothing is saved between runs.

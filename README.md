@@ -44,17 +44,17 @@ It needs a terminal of at least 80 by 24.
 Proved, for every round and any keys:
 - **Fetching.** An item is fetched exactly when it's on order and is the sole match in the open list at Enter.
 - **The open list.** Tab opens a department exactly when its name is the only one that matches, and Esc opens the list of everything. Letters, Backspace and Enter leave the list as it is.
-- **The search.** A letter goes on its end, and Backspace takes off just one. Esc clears it, and so do a fetch and opening a department. A key that's refused changes nothing in the game.
+- **The search.** A letter goes on its end, and Backspace takes off just one. Esc clears it, and so do a fetch and opening a department. A key that's refused changes nothing in the game, and the game's reason for refusing it is true.
 - **Wear.** A letter is typed exactly when it has a press left, and that costs one press of it. No key gives a press back during an attempt. Your score is the number of presses that the keyboard has lost.
 - **Around the game.** The help, the arrows and giving up leave your game as it was, and presses are spent only on the stockroom's screen. The last fetch ends the attempt, and one that has ended can't be resumed. Starting again puts back the whole of the round's start, orders included. The next round has the next number, and is a level higher only after a win below level 5.
 - **Every round can be won.** It has something on order, and its known solution fills every order on the keyboard that you're given. Making a round can't crash.
 - **Being stuck.** A game counts as stuck exactly when orders are left and no sequence of keys, however long, could fill one.
-- **The comparison.** Splitting the keys by order can't crash, and the presses in those parts add up to the total.
+- **The comparison.** Splitting the keys by order can't crash. The parts are the keys that were pressed, split at each fetch, and their presses add up to the total.
 
 The proofs stop at the terminal. These are only tested:
 - That making a round finishes. It deals again until a deal will do, and nothing proves that one comes. Also that a round has its level's number of orders, and that its number brings it back.
 - Which action each of the terminal's keys stands for, on each screen. This is tried on generated bursts of keys.
-- All that's drawn, including the reason that's given for a refusal, and that the notice shows when the game is stuck.
-- The keys and counts that the comparison shows, by order and by letter. They're read back off the screen on generated rounds of every level, and the solution that's shown is typed back in, and has to win.
+- All that's drawn, including the words for a refusal, and that the notice shows when the game is stuck. The board is read back off the screen after each key, on generated rounds.
+- The names, keys and counts that the comparison shows, by order and by letter, and that a long row keeps every press. They're read back off the screen on generated rounds of every level, and the solution that's shown is typed back in, and has to win.
 
 Checked each time a round is made: that one hasty player would get stuck on it. If not, it's dealt again.
