@@ -20,6 +20,17 @@ spec fn Trip.with_fetch(self) -> [Key] {
   if @order is none { @keys } else { @keys + [Key.fetch] }
 }
 
+// A game that has replayed some of these keys takes the next one too.
+proof fn next_key_is_accepted(start: Game, game: Game, keys: [Key], at: Int) {
+  require 0 <= at < keys.size
+  require start.state().after_all(keys) is not none and start.keyboard.lasts_for(keys)
+  require start.state().after_all(keys[..at]) == game.state()
+  require game.history == start.history + keys[..at] and game.first_keyboard == start.first_keyboard
+  claim game.accepts(keys[at])
+
+  in_two_parts(start.state(), keys[..=at], keys[at + 1..])
+}
+
 // Replays keys that this game has accepted before, to see which order each was spent on.
 fn trips(start: Game, keys: [Key]) -> List<Trip> {
   proved require start.state().after_all(keys) is not none and start.keyboard.lasts_for(keys)
@@ -42,7 +53,7 @@ fn trips(start: Game, keys: [Key]) -> List<Trip> {
     invariant done.flat_map(trip => trip.with_fetch()) == keys[..from]
     invariant not keys[from..at].has(:fetch) and every trip in done { not trip.keys.has(:fetch) }
 
-    proof in_two_parts(start.state(), keys[..=at], keys[at + 1..])
+    proof next_key_is_accepted(start, game, keys, at)
     order = game.order_in_reach()
     game.press(key) catch _ { panic("a key was refused in its replay") }
     if key is :fetch {
