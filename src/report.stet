@@ -28,6 +28,7 @@ proof fn next_key_is_accepted(start: Game, game: Game, keys: [Key], at: Int) {
   require game.history == start.history + keys[..at] and game.first_keyboard == start.first_keyboard
   claim game.accepts(keys[at])
 
+  // If all of the keys are accepted, so are those up to this one.
   in_two_parts(start.state(), keys[..=at], keys[at + 1..])
 }
 
@@ -46,6 +47,8 @@ fn trips(start: Game, keys: [Key]) -> List<Trip> {
   var game = start, done = List<Trip>(), from = 0
   for at, key in keys {
     invariant start.state().after_all(keys[..at]) == game.state()
+
+    // These say how worn the keyboard is.
     invariant game.history == start.history + keys[..at]
       and game.first_keyboard == start.first_keyboard
     invariant from <= at

@@ -53,5 +53,7 @@ proof fn retyping_works(state: State, wanted: [u8], key: Key) {
   kept = shared_size(state.search, wanted)
   erasing_shortens(state, kept)
   spelling_appends(State { ..state, search: state.search[..kept] }, wanted[kept..])
+
+  // The letters that were kept and those that were typed make up the search.
   prove state.search[..kept] + wanted[kept..] == wanted
 }

@@ -63,6 +63,7 @@ proof fn prefix_costs_no_more(search: [u8], short: [u8], long: [u8], letter: Let
   claim uses_of(letter, new_letters(search, long))
     <= uses_of(letter, new_letters(search, short)) + uses_of(letter, long[short.size..])
 
+  // A prefix keeps as much of the search as the whole does, up to its own length.
   prove shared_size(search, short) == min(shared_size(search, long), short.size)
 }
 
