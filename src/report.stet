@@ -69,6 +69,7 @@ fn trips(start: Game, keys: [Key]) -> List<Trip> {
   done
 }
 
+// With 12 orders and three presses of every letter, this leaves no row to spare on 80 by 24.
 pub fn show(round: Round, game: Game, columns: Size) {
   proved require game.follows_from(round.start)
 
@@ -76,8 +77,6 @@ pub fn show(round: Round, game: Game, columns: Size) {
   planned = trips(round.start, round.solution)
   key_columns = columns / 2 - frame_columns - label_columns
 
-  // This blank row gives way if the presses need it.
-  ui.column(height: :at_most(1), () => ui.spacer())
   ui.styled_text([verdict(game, count_presses(round.solution))], align: :center)
   ui.row(() => {
     note = if played.all(trip => trip.fits(key_columns)) { "" } else { " (* letters only)" }
