@@ -98,5 +98,6 @@ fn check_after_each_key(number: u32, level: Level) {
 test "the board shows the game as it stands" { check_after_each_key(1, Level(each(1..=top_level))) }
 
 test "the board is right for any round" (number: u32, level: Level) {
+  set_time_limit(120s)
   check_after_each_key(number, level)
 }

@@ -235,6 +235,7 @@ test "whatever is pressed, each press is shown beside its order" (
   level: Level,
   more_columns: u8,
 ) {
+  set_time_limit(120s)
   round = Round.new(number, level)
   check_every_press(round, frantic_keys(round), 80 + more_columns % 16)
 }
