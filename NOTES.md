@@ -1,14 +1,7 @@
 # Notes
 
 ## Open questions
-The spec leaves these open. Each says what the game does today.
-- **How is a department opened, with the arrows dead?** By typing a fragment that only its name has, and then Tab. So opening one costs letters too.
-- **Must orders be filled in the order listed?** No, in any order.
-- **Which keys wear out, and count as presses?** Only the letters. Enter, Tab, Backspace and Esc are free.
-- **Must the known solution be the shortest?** No. It's a good one, and a player can sometimes beat it.
-- **Should the comparison show the Enter that ends each row?** It doesn't, though it shows Tab and Esc. A player who copies the solution has to add it.
 - **Should a win count once the solution has been seen?** It does. A player can give up, start again, copy the solution and go up a level. Only the last attempt counts, so replaying a round that was won and giving up loses that level. Counting just the first attempt to end would stop both.
-- **Should Alt and a letter be ignored?** They're read as Esc and that letter, which closes the department and spends a press. Some terminals send that for Alt and an arrow. Ignoring it would also lose an Esc and a letter that arrive within 50 ms, as they can over a slow link.
 
 ## Rules that must always hold
 1. I get an item only when it's the sole match in the open list, and I always get it then if it's on order.
@@ -18,6 +11,10 @@ The spec leaves these open. Each says what the game does today.
 5. My score is exactly the presses that I wore off the keys, and the known solution is counted in the same way.
 
 ## Other rules
+- A department is opened by a fragment that only its name has, and then Tab. So opening one costs letters too.
+- Orders may be filled in any sequence.
+- Only letters wear out and count as presses. Enter, Tab, Backspace and Esc are free.
+- The known solution needn't be the shortest, so a player can sometimes beat it.
 - A fetched item leaves its shelf, so it no longer matches. An item that isn't on order can't be fetched.
 - Fetching an item or opening a department clears the search. A department stays open until Esc, or until Tab opens another.
 - Every letter starts with at least one press, even if the known solution doesn't use it.
@@ -26,5 +23,7 @@ The spec leaves these open. Each says what the game does today.
 - Starting again puts back the orders along with the presses. Once the comparison is showing, that's the only way back into the round.
 - A win goes up a level, to 5 at most, and a loss stays at its level. The levels have 5, 7, 8, 10 and 12 orders. The next round has the next number, and 0 follows 4294967295.
 - The comparison has a row of keys for each order. A row that's too long is starred and shows only its letters, which go on to more lines if need be. No press is ever left out.
+- The comparison doesn't show the Enter that ends each filled order's row.
+- Alt and a letter are read as Esc and that letter.
 - Capitals count as their letters. Pastes are ignored, and so are the game's keys while the window is too small.
 - Nothing is saved between runs.

@@ -18,6 +18,10 @@ It needs a terminal of at least 80 by 24.
 | Ctrl-R, Ctrl-G, Ctrl-Q | Start the round again, give up and see the solution, or quit. |
 | ? | Shows how to play. |
 
+The comparison doesn't show the Enter that ends each filled order's row, so add it if you type a row back in.
+
+Alt and a letter are read as Esc and that letter, which clears the search, closes the department and spends a press. Some terminals send that for Alt and an arrow too.
+
 ## An example
 
 `tmp/main 1`, and then Space, brings up this round:
