@@ -1,0 +1,58 @@
+// Which level comes next, as a player sees it. These tests type keys into the real view.
+import ./samples { type_into }
+
+const restart = "\x12"
+const give_up = "\x07"
+
+// These win rounds 1 and 2 of level 1.
+const win = "s\tm\rpi\r\x1bed\rhe\rta\r"
+const second_win = "ten\rhe\rcl\rs\tm\rpl\r"
+
+fn first_round() -> App { App.new(Round.new(1, 1)) }
+
+fn screen_after(edit app: App, typed: Str) -> Text { type_into(edit app, typed).text() }
+
+fn check_space_gives(edit app: App, number: Int, level: Int) {
+  expect screen_after(edit app, " ").contains("Level {level}/5   Round {number} ")
+}
+
+test "a win goes up a level" {
+  var app = first_round()
+  _ = screen_after(edit app, win)
+  check_space_gives(edit app, number: 2, level: 2)
+}
+
+test "a level that was won is kept after a replay is given up" {
+  var app = first_round()
+  _ = screen_after(edit app, win + restart)
+  expect screen_after(edit app, give_up).contains("You: 0 presses")
+  check_space_gives(edit app, number: 2, level: 2)
+}
+
+test "copying the solution wins no level" {
+  var app = first_round()
+  expect screen_after(edit app, give_up + restart + win).contains("You: 10 presses")
+  check_space_gives(edit app, number: 2, level: 1)
+}
+
+test "starting again from the stockroom doesn't end an attempt" {
+  var app = first_round()
+  _ = screen_after(edit app, "th\r{restart}")
+  _ = screen_after(edit app, win)
+  check_space_gives(edit app, number: 2, level: 2)
+}
+
+test "practice outlasts the help and starting again, but not the round" {
+  var app = first_round()
+  _ = screen_after(edit app, "{give_up}{restart}? {restart}")
+  _ = screen_after(edit app, win)
+  check_space_gives(edit app, number: 2, level: 1)
+  _ = screen_after(edit app, second_win)
+  check_space_gives(edit app, number: 3, level: 2)
+}
+
+test "a win counts for its own round alone" {
+  var app = first_round()
+  _ = screen_after(edit app, "{win} {give_up}")
+  check_space_gives(edit app, number: 3, level: 2)
+}
