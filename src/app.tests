@@ -1,5 +1,6 @@
 // Which level comes next, as a player sees it. These tests type keys into the real view.
-import ./samples { type_into }
+import ./round { Level }
+import ./samples { terminal_bytes, type_into }
 
 const restart = "\x12"
 const give_up = "\x07"
@@ -55,4 +56,49 @@ test "a win counts for its own round alone" {
   var app = first_round()
   _ = screen_after(edit app, "{win} {give_up}")
   check_space_gives(edit app, number: 3, level: 2)
+}
+
+// What a player may do before starting again, without ending an attempt.
+type Dither = nearly_win | read_help | press_arrow
+type Dithers = List<Dither> where it.size <= 2
+
+data Attempt { dithers: Dithers, is_win: Bool }
+type Attempts = List<Attempt> where 1 <= it.size <= 4
+type Rounds = List<Attempts> where 1 <= it.size <= 3
+
+// Plays from the stockroom to the comparison.
+fn play(edit app: App, attempt: Attempt) {
+  solution = terminal_bytes(app.round.solution)
+  for dither in attempt.dithers {
+    typed = match dither {
+      :nearly_win => solution.trim_suffix("\r")
+      :read_help => "? "
+      :press_arrow => "\x1b[C"
+    }
+
+    _ = screen_after(edit app, typed + restart)
+  }
+
+  comparison = screen_after(edit app, if attempt.is_win { solution } else { give_up })
+  expect comparison.contains(if attempt.is_win { "All orders filled" } else { "went unfilled" })
+}
+
+test "the first attempt to end decides the next level, whatever follows it" (
+  first_number: u32,
+  first_level: Level,
+  rounds: Rounds,
+) {
+  set_time_limit(120s)
+  var app = App.new(Round.new(first_number, first_level))
+  var number = first_number, level: Int = first_level
+  for attempts in rounds {
+    if attempts[0].is_win and level < 5 { level += 1 }
+    for at, attempt in attempts {
+      if at > 0 { _ = screen_after(edit app, restart) }
+      play(edit app, attempt)
+    }
+
+    number +%= 1
+    check_space_gives(edit app, number, level)
+  }
 }
