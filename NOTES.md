@@ -1,7 +1,7 @@
 # Notes
 
 ## Open questions
-- **Should a win count once the solution has been seen?** It does. A player can give up, start again, copy the solution and go up a level. Only the last attempt counts, so replaying a round that was won and giving up loses that level. Counting just the first attempt to end would stop both.
+None.
 
 ## Rules that must always hold
 1. I get an item only when it's the sole match in the open list, and I always get it then if it's on order.
@@ -9,6 +9,7 @@
 3. Every round can be won: its known solution fills all the orders on the keyboard that I'm given.
 4. I'm never told that I'm stuck while I could still fill an order.
 5. My score is exactly the presses that I wore off the keys, and the known solution is counted in the same way.
+6. Nothing that I do after I've seen a round's solution changes the level of the next round.
 
 ## Other rules
 - A department is opened by a fragment that only its name has, and then Tab. So opening one costs letters too.
@@ -21,7 +22,9 @@
 - Every round defeats one hasty player, who always takes the first of the cheapest ways to fill an order.
 - Being stuck doesn't end a round. The player chooses to start again or to give up, and either is allowed at any time. The stuck notice takes the place of every other message, and comes only when no order at all is in reach, which can be well after the round was lost.
 - Starting again puts back the orders along with the presses. Once the comparison is showing, that's the only way back into the round.
-- A win goes up a level, to 5 at most, and a loss stays at its level. The levels have 5, 7, 8, 10 and 12 orders. The next round has the next number, and 0 follows 4294967295.
+- The first attempt to end, by its last fetch or by giving up, decides the round. If it's a win, the next round is a level higher, to 5 at most. Otherwise the level stays. Starting again from the stockroom doesn't end an attempt.
+- Once the comparison has been shown, each later attempt at that round is practice. It's played and compared like any other, with its own presses, and has no effect on the next level.
+- The levels have 5, 7, 8, 10 and 12 orders. The next round has the next number, and 0 follows 4294967295.
 - The comparison has a row of keys for each order. A row that's too long is starred and shows only its letters, which go on to more lines if need be. No press is ever left out.
 - The comparison doesn't show the Enter that ends each filled order's row.
 - Alt and a letter are read as Esc and that letter.

@@ -50,7 +50,8 @@ Proved, for every round and any keys:
 - **The open list.** Tab opens a department exactly when its name is the only one that matches, and Esc opens the list of everything. Letters, Backspace and Enter leave the list as it is.
 - **The search.** A letter goes on its end, and Backspace takes off just one. Esc clears it, and so do a fetch and opening a department. A key that's refused changes nothing in the game, and the game's reason for refusing it is true.
 - **Wear.** A letter is typed exactly when it has a press left, and that costs one press of it. No key gives a press back during an attempt. Your score is the number of presses that the keyboard has lost.
-- **Around the game.** The help, the arrows and giving up leave your game as it was, and presses are spent only on the stockroom's screen. The last fetch ends the attempt, and one that has ended can't be resumed. Starting again puts back the whole of the round's start, orders included. The next round has the next number, and is a level higher only after a win below level 5.
+- **Around the game.** The help, the arrows and giving up leave your game as it was, and presses are spent only on the stockroom's screen. The last fetch ends the attempt, and one that has ended can't be resumed. Starting again puts back the whole of the round's start, orders included.
+- **The next round.** It has the next number. It's a level higher if the first attempt to end was a win below level 5, and otherwise at the same level. Nothing that you do once the solution has been shown changes that. An attempt is practice exactly when it began after its round's comparison.
 - **Every round can be won.** It has something on order, and its known solution fills every order on the keyboard that you're given. Making a round can't crash.
 - **Being stuck.** A game counts as stuck exactly when orders are left and no sequence of keys, however long, could fill one.
 - **The comparison.** Splitting the keys by order can't crash. The parts are the keys that were pressed, split at each fetch, and their presses add up to the total.

@@ -1,7 +1,7 @@
 // The state of the interface, and what the player can do to it. It knows nothing about the screen.
 import ./game { Game, Refusal }
 import ./keyboard { Key }
-import ./round { Round, top_level }
+import ./round { Level, Round, top_level }
 
 // Something to tell the player about the last key.
 pub type Notice = fetched(Text) | refused(Refusal) | dead_arrow
@@ -13,6 +13,9 @@ pub type App {
   pub readonly game: Game,
   pub readonly notice: Notice? = none,
   pub readonly screen: Screen = :board,
+  // Whether this attempt began after the round's solution was shown.
+  pub readonly is_practice: Bool = false,
+  pub readonly next_level: Level,
 }
   // The game is always this round's start, after the keys that are in its history and no others.
   claim @game.follows_from(@round.start)
@@ -26,14 +29,30 @@ pub type App {
     if old @screen == :report { @screen is :report }
   }
 
+  // An attempt that's won has ended, and only a new attempt can start or stop being practice.
+  claim if @game.state().is_won() { @screen is :report }
+  claim every method except [restart, next_round] { @is_practice == old @is_practice }
+
+  // The first attempt to end decides the round. A win goes up a level, and a loss stays at its own.
+  claim if not @is_practice {
+    @next_level == @round.level + Int(@game.state().is_won() and @round.level < 5)
+  }
+
+  // Nothing that's done after the solution has been shown changes the next round's level.
+  claim every method except [next_round] {
+    if (old self).has_shown_solution() { @has_shown_solution() and @next_level == old @next_level }
+  }
+
+spec fn App.has_shown_solution(self) -> Bool { @is_practice or @screen is :report }
+
 spec fn App.is_at_start(self) -> Bool {
   identical(@game, @round.start) and @screen is :board and @notice is none
 }
 
 pub fn App.new(take round: Round) -> App {
-  claim identical(result.round, round) and result.is_at_start()
+  claim identical(result.round, round) and result.is_at_start() and not result.is_practice
 
-  App { game: round.start, round }
+  App { game: round.start, next_level: round.level, round }
 }
 
 pub fn App.press(edit self, key: Key) {
@@ -72,7 +91,10 @@ pub fn App.press(edit self, key: Key) {
   }
 
   @notice = if key is :fetch and order is some(name) { :fetched(name) } else { none }
-  if @game.is_won() { @end_round() }
+  if @game.is_won() {
+    if not @is_practice { @next_level = min(@round.level + 1, top_level) }
+    @screen = :report
+  }
 }
 
 pub fn App.press_arrow(edit self) {
@@ -101,20 +123,18 @@ pub fn App.end_round(edit self) {
 
 // The orders go back on the shelves along with the presses, so starting again refunds nothing.
 pub fn App.restart(edit self) {
-  claim @is_at_start()
+  claim @is_at_start() and @is_practice == (old self).has_shown_solution()
 
-  self = App.new(@round)
+  is_practice = @is_practice or @screen is :report
+  self = App { ..App.new(@round), is_practice, next_level: @next_level }
 }
 
-// A win goes up a level, and a loss gets another round at the same one.
 pub fn App.next_round(edit self) {
   // No caller can go on without ending the attempt, which brings up the comparison.
   proved require @screen is :report
   claim never panics
   claim @is_at_start() and @round.number == (old @round.number + 1) % (1 << 32)
-  claim @round.level
-    == old @round.level + Int((old @game).state().is_won() and old @round.level < 5)
+  claim @round.level == old @next_level and not @is_practice
 
-  level = if @game.is_won() { min(@round.level + 1, top_level) } else { @round.level }
-  self = App.new(Round.new(@round.number +% 1, level))
+  self = App.new(Round.new(@round.number +% 1, @next_level))
 }
