@@ -23,7 +23,7 @@ None.
 - Being stuck doesn't end a round. The player chooses to start again or to give up, and either is allowed at any time. The stuck notice takes the place of every other message, and comes only when no order at all is in reach, which can be well after the round was lost.
 - Starting again puts back the orders along with the presses. Once the comparison is showing, that's the only way back into the round.
 - The first attempt to end, by its last fetch or by giving up, decides the round. If it's a win, the next round is a level higher, to 5 at most. Otherwise the level stays. Starting again from the stockroom doesn't end an attempt.
-- Once the comparison has been shown, each later attempt at that round is practice. It's played and compared like any other, with its own presses, and has no effect on the next level.
+- Once the comparison has been shown, each later attempt at that round is practice. It's played and compared like any other, with its own presses, and has no effect on the next level. The stockroom and the comparison show "Practice" for such an attempt, and for no other.
 - The levels have 5, 7, 8, 10 and 12 orders. The next round has the next number, and 0 follows 4294967295.
 - The comparison has a row of keys for each order. A row that's too long is starred and shows only its letters, which go on to more lines if need be. No press is ever left out.
 - The comparison doesn't show the Enter that ends each filled order's row.

@@ -1,4 +1,4 @@
-// Which level comes next, as a player sees it. These tests type keys into the real view.
+// Practice and the next level, as a player sees them. These tests type keys into the real view.
 import ./round { Level }
 import ./samples { terminal_bytes, type_into }
 
@@ -14,38 +14,40 @@ fn first_round() -> App { App.new(Round.new(1, 1)) }
 fn screen_after(edit app: App, typed: Str) -> Text { type_into(edit app, typed).text() }
 
 fn check_space_gives(edit app: App, number: Int, level: Int) {
-  expect screen_after(edit app, " ").contains("Level {level}/5   Round {number} ")
+  screen = screen_after(edit app, " ")
+  expect screen.contains("Level {level}/5   Round {number} ") and not screen.contains("Practice")
 }
 
 test "a win goes up a level" {
   var app = first_round()
-  _ = screen_after(edit app, win)
+  expect not screen_after(edit app, win).contains("Practice")
   check_space_gives(edit app, number: 2, level: 2)
 }
 
 test "a level that was won is kept after a replay is given up" {
   var app = first_round()
-  _ = screen_after(edit app, win + restart)
-  expect screen_after(edit app, give_up).contains("You: 0 presses")
+  expect screen_after(edit app, win + restart).contains("Practice")
+  expect screen_after(edit app, give_up).contains(each("You: 0 presses", "Practice"))
   check_space_gives(edit app, number: 2, level: 2)
 }
 
 test "copying the solution wins no level" {
   var app = first_round()
-  expect screen_after(edit app, give_up + restart + win).contains("You: 10 presses")
+  expect screen_after(edit app, give_up + restart + win)
+    .contains(each("You: 10 presses", "Practice"))
   check_space_gives(edit app, number: 2, level: 1)
 }
 
 test "starting again from the stockroom doesn't end an attempt" {
   var app = first_round()
-  _ = screen_after(edit app, "th\r{restart}")
+  expect not screen_after(edit app, "th\r{restart}").contains("Practice")
   _ = screen_after(edit app, win)
   check_space_gives(edit app, number: 2, level: 2)
 }
 
 test "practice outlasts the help and starting again, but not the round" {
   var app = first_round()
-  _ = screen_after(edit app, "{give_up}{restart}? {restart}")
+  expect screen_after(edit app, "{give_up}{restart}? {restart}").contains("Practice")
   _ = screen_after(edit app, win)
   check_space_gives(edit app, number: 2, level: 1)
   _ = screen_after(edit app, second_win)
@@ -58,6 +60,21 @@ test "a win counts for its own round alone" {
   check_space_gives(edit app, number: 3, level: 2)
 }
 
+test "practice fits on 80 by 24 in the round with the longest number" {
+  var app = App.new(Round.new(4294967295, 5))
+  expect screen_after(edit app, give_up + restart)
+    .contains(each("Practice", "Round 4294967295 ", "Presses 0 (known: 25)"))
+
+  // With two digits in both counts, the title bar is as full as it gets.
+  for typed in ["abcdefghijklmnopqrstuvwxyz", give_up] {
+    screen = screen_after(edit app, typed)
+    expect screen.contains("Round 4294967295 ") and screen.contains("Presses 26 (known: 25)")
+    expect screen.contains("Practice") and screen.contains("quit") and not screen.contains("…")
+  }
+
+  check_space_gives(edit app, number: 0, level: 5)
+}
+
 // What a player may do before starting again, without ending an attempt.
 type Dither = nearly_win | read_help | press_arrow
 type Dithers = List<Dither> where it.size <= 2
@@ -67,7 +84,7 @@ type Attempts = List<Attempt> where 1 <= it.size <= 4
 type Rounds = List<Attempts> where 1 <= it.size <= 3
 
 // Plays from the stockroom to the comparison.
-fn play(edit app: App, attempt: Attempt) {
+fn play(edit app: App, attempt: Attempt, is_practice: Bool) {
   solution = terminal_bytes(app.round.solution)
   for dither in attempt.dithers {
     typed = match dither {
@@ -76,11 +93,13 @@ fn play(edit app: App, attempt: Attempt) {
       :press_arrow => "\x1b[C"
     }
 
-    _ = screen_after(edit app, typed + restart)
+    expect screen_after(edit app, typed).contains("Practice") == is_practice
+    expect screen_after(edit app, restart).contains("Practice") == is_practice
   }
 
   comparison = screen_after(edit app, if attempt.is_win { solution } else { give_up })
   expect comparison.contains(if attempt.is_win { "All orders filled" } else { "went unfilled" })
+  expect comparison.contains("Practice") == is_practice and not comparison.contains("…")
 }
 
 test "the first attempt to end decides the next level, whatever follows it" (
@@ -94,8 +113,8 @@ test "the first attempt to end decides the next level, whatever follows it" (
   for attempts in rounds {
     if attempts[0].is_win and level < 5 { level += 1 }
     for at, attempt in attempts {
-      if at > 0 { _ = screen_after(edit app, restart) }
-      play(edit app, attempt)
+      if at > 0 { expect screen_after(edit app, restart).contains("Practice") }
+      play(edit app, attempt, is_practice: at > 0)
     }
 
     number +%= 1

@@ -11,9 +11,10 @@ import ./styles { run }
 const key_rows = ["qwertyuiop", "asdfghjkl", "zxcvbnm"]
 
 pub fn show(app: App) {
+  title = if app.is_practice { "Stockroom (Practice)" } else { "Stockroom" }
   ui.row(() => {
     ui.panel("Orders", width: :fixed(15), padding: (1, 0), () => orders(app))
-    ui.panel("Stockroom", width: :fill, padding: (1, 0), () => ui.row(() => {
+    ui.panel(title, width: :fill, padding: (1, 0), () => ui.row(() => {
       for department in app.game.room.departments {
         ui.column(width: :fill, () => shelf(app.game, department))
       }

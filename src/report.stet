@@ -70,14 +70,15 @@ fn trips(start: Game, keys: [Key]) -> List<Trip> {
 }
 
 // With 12 orders and three presses of every letter, this leaves no row to spare on 80 by 24.
-pub fn show(round: Round, game: Game, columns: Size) {
+pub fn show(round: Round, game: Game, is_practice: Bool, columns: Size) {
   proved require game.follows_from(round.start)
 
   played = trips(round.start, game.history)
   planned = trips(round.start, round.solution)
   key_columns = columns / 2 - frame_columns - label_columns
 
-  ui.styled_text([verdict(game, count_presses(round.solution))], align: :center)
+  practice = run(if is_practice { "Practice: " } else { "" }, styles.caution)
+  ui.styled_text([practice, verdict(game, count_presses(round.solution))], align: :center)
   ui.row(() => {
     note = if played.all(trip => trip.fits(key_columns)) { "" } else { " (* letters only)" }
     ui.panel("You: {in_presses(game.presses())}{note}", width: :fill, padding: (1, 0), () => {

@@ -22,6 +22,17 @@ test "giving up early doesn't beat the known solution" {
   expect verdict(small_game("c", "c!"), 5).text == "2 orders went unfilled. There was a way."
 }
 
+test "a practice attempt's comparison differs by just that word" {
+  round = Round.new(3697, top_level)
+  pressed = each(round.solution, keys(alphabet.repeat(3)).flat_map(key => [key, Key.back]))
+  typed = "{terminal_bytes(pressed)}\x07"
+  var app = App.new(round)
+  first = type_into(edit app, typed).text()
+  second = type_into(edit app, "\x12{typed}").text()
+  expect second.lines()[1].trim() == "Practice: {first.lines()[1].trim()}"
+  expect second.lines()[0] == first.lines()[0] and second.lines()[2..] == first.lines()[2..]
+}
+
 // One row of a panel. `typed` is what a terminal sends for the keys that it shows.
 data Row { name: Text, presses: Int, typed: Text, is_starred: Bool = false }
 

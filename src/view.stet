@@ -114,7 +114,7 @@ fn play(edit app: App) {
 fn review(edit app: App, columns: Size) {
   proved require app.screen is :report
 
-  report.show(app.round, app.game, columns)
+  report.show(app.round, app.game, app.is_practice, columns)
   key_help([("Space", "next round"), ("^R", "play this one again"), ("^Q", "quit")])
   if ui.is_pressed(:char(' ')) { app.next_round() }
   if ui.is_pressed(:char('r'), mods: :ctrl) { app.restart() }
