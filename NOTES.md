@@ -10,6 +10,7 @@ None.
 4. I'm never told that I'm stuck while I could still fill an order.
 5. My score is exactly the presses that I wore off the keys, and the known solution is counted in the same way.
 6. Nothing that I do after I've seen a round's solution changes the level of the next round.
+7. The level that the comparison promises is the one that Space gives me.
 
 ## Other rules
 - A department is opened by a fragment that only its name has, and then Tab. So opening one costs letters too.
@@ -24,6 +25,8 @@ None.
 - Starting again puts back the orders along with the presses. Once the comparison is showing, that's the only way back into the round.
 - The first attempt to end, by its last fetch or by giving up, decides the round. If it's a win, the next round is a level higher, to 5 at most. Otherwise the level stays. Starting again from the stockroom doesn't end an attempt.
 - Once the comparison has been shown, each later attempt at that round is practice. It's played and compared like any other, with its own presses, and has no effect on the next level. The stockroom and the comparison show "Practice" for such an attempt, and for no other.
+- The comparison's bottom row says where Space leads, as in "Space next round (level 2)". The help says that only a win before the solution is seen goes up a level.
+- Everything fits on 80 by 24, with nothing cut, for any round's number.
 - The levels have 5, 7, 8, 10 and 12 orders. The next round has the next number, and 0 follows 4294967295.
 - The comparison has a row of keys for each order. A row that's too long is starred and shows only its letters, which go on to more lines if need be. No press is ever left out.
 - The comparison doesn't show the Enter that ends each filled order's row.

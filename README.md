@@ -16,7 +16,10 @@ It needs a terminal of at least 80 by 24.
 | Esc | Clears the search, and goes back to the list of everything. |
 | Backspace | Erases a letter. |
 | Ctrl-R, Ctrl-G, Ctrl-Q | Start the round again, give up and see the solution, or quit. |
+| Space | Goes from the comparison to the next round. The bottom row says at which level. |
 | ? | Shows how to play. |
+
+Only a win before you've seen the solution goes up a level, to 5 at most. Until then you can start again as often as you like. Once you've won or given up, further attempts at that round are marked "Practice", and can neither win a level nor lose one.
 
 The comparison doesn't show the Enter that ends each filled order's row, so add it if you type a row back in.
 

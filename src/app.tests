@@ -13,7 +13,13 @@ fn first_round() -> App { App.new(Round.new(1, 1)) }
 
 fn screen_after(edit app: App, typed: Str) -> Text { type_into(edit app, typed).text() }
 
+fn check_promise(edit app: App, level: Int) {
+  bottom_row = screen_after(edit app, "").lines()[23]
+  expect bottom_row.trim() == "Space next round (level {level})  ^R play this one again  ^Q quit"
+}
+
 fn check_space_gives(edit app: App, number: Int, level: Int) {
+  check_promise(edit app, level)
   screen = screen_after(edit app, " ")
   expect screen.contains("Level {level}/5   Round {number} ") and not screen.contains("Practice")
 }
@@ -115,6 +121,7 @@ test "the first attempt to end decides the next level, whatever follows it" (
     for at, attempt in attempts {
       if at > 0 { expect screen_after(edit app, restart).contains("Practice") }
       play(edit app, attempt, is_practice: at > 0)
+      check_promise(edit app, level)
     }
 
     number +%= 1

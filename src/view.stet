@@ -18,6 +18,11 @@ const story = """
   The ones that you spend on an easy order may be needed for a hard one.
   """
 
+const tips = """
+  Take the orders in any sequence. Every round can be won.
+  Only a win before you've seen the solution goes up a level.
+  """
+
 const controls: List<(Text, Text)> = [
   ("A to Z", "Search for any part of a name: \"mb\" finds the thimble."),
   ("Enter", "Fetch an order, if it's the only match in the open list."),
@@ -72,7 +77,7 @@ fn explain(edit app: App) {
       }
     })
 
-    ui.text("Take the orders in any sequence. Every round can be won.")
+    ui.text(tips)
   })
 
   key_help([("Space", "to the stockroom"), ("^Q", "quit")])
@@ -115,7 +120,11 @@ fn review(edit app: App, columns: Size) {
   proved require app.screen is :report
 
   report.show(app.round, app.game, app.is_practice, columns)
-  key_help([("Space", "next round"), ("^R", "play this one again"), ("^Q", "quit")])
+  key_help([
+    ("Space", "next round (level {app.next_level})"),
+    ("^R", "play this one again"),
+    ("^Q", "quit"),
+  ])
   if ui.is_pressed(:char(' ')) { app.next_round() }
   if ui.is_pressed(:char('r'), mods: :ctrl) { app.restart() }
 }

@@ -120,6 +120,10 @@ test "reading the help costs nothing, and leaves the round as it was" {
   expect screen_after("s\tp?abc{each(" ", "?", "\r", "\x1b")}") == screen_after("s\tp")
 }
 
+test "the help says which win goes up a level" {
+  expect screen_after("?").contains("Only a win before you've seen the solution goes up a level.")
+}
+
 test "each letter, small or capital, wears its own key" {
   at = each(0..26)
   alphabet = each("abcdefghijklmnopqrstuvwxyz", "ABCDEFGHIJKLMNOPQRSTUVWXYZ")

@@ -1,5 +1,5 @@
 // Types into the built program, PROGRAM, on a terminal of its own, and checks what it draws.
-// It wins the round that README.md shows.
+// It wins the round that README.md shows, gives up a replay, and goes up a level.
 import exec
 import net
 import settings
@@ -14,6 +14,8 @@ const steps: List<(Text, Text)> = [
   ("m\rpi\r", "Fetched the pins."),
   ("\x1b", "Search everything"),
   ("ed\rhe\rta\r", "1 press more than the known solution"),
+  ("\x12", "Stockroom (Practice)"),
+  ("\x07", "next round (level 2)"),
   (" ", "7 to fill"),
 ]
 
