@@ -20,6 +20,7 @@ None.
 - A fetched item leaves its shelf, so it no longer matches. An item that isn't on order can't be fetched.
 - Fetching an item or opening a department clears the search. A department stays open until Esc, or until Tab opens another.
 - Every letter starts with at least one press, even if the known solution doesn't use it.
+- The levels have at most 6, 5, 3, 3 and 2 spare presses. A letter's spare presses are those beyond what the known solution uses of it, or beyond one if it uses none.
 - Every round defeats one hasty player, who always takes the first of the cheapest ways to fill an order.
 - Being stuck doesn't end a round. The player chooses to start again or to give up, and either is allowed at any time. The stuck notice takes the place of every other message, and comes only when no order at all is in reach, which can be well after the round was lost.
 - Starting again puts back the orders along with the presses. Once the comparison is showing, that's the only way back into the round.

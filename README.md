@@ -56,6 +56,7 @@ Proved, for every round and any keys:
 - **Around the game.** The help, the arrows and giving up leave your game as it was, and presses are spent only on the stockroom's screen. The last fetch ends the attempt, and one that has ended can't be resumed. Starting again puts back the whole of the round's start, orders included.
 - **The next round.** It has the next number. It's a level higher if the first attempt to end was a win below level 5, and otherwise at the same level. Nothing that you do once the solution has been shown changes that. An attempt is practice exactly when it began after its round's comparison.
 - **Every round can be won.** It has something on order, and its known solution fills every order on the keyboard that you're given. Making a round can't crash.
+- **Spare presses.** A round of level 1 to 5 has at most 6, 5, 3, 3 or 2 spare presses in all. A letter's spare presses are those beyond what the known solution uses of it, or beyond one if it uses none.
 - **Being stuck.** A game counts as stuck exactly when orders are left and no sequence of keys, however long, could fill one.
 - **The comparison.** Splitting the keys by order can't crash. The parts are the keys that were pressed, split at each fetch, and their presses add up to the total.
 

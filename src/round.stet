@@ -39,6 +39,17 @@ pub type Round {
   // these keys.
   claim @start.state().is_won_by(@solution) and @start.keyboard.lasts_for(@solution)
 
+  // These limits come from NOTES.md and not from `difficulty_of`, so that a slip there is caught.
+  claim spare_presses(@start.keyboard, @solution) <= [6, 5, 3, 3, 2][@level - 1]
+
+spec fn needed_presses(letter: Letter, solution: [Key]) -> Int {
+  max(presses_of(letter, solution), 1)
+}
+
+spec fn spare_presses(worn: Keyboard, solution: [Key]) -> Int {
+  worn.presses.sum() - range_list(0, 26).sum(at => needed_presses(Letter('a' + at), solution))
+}
+
 // Deals until a deal has a solution and needs some thought. The same number and level always give
 // the same round.
 pub fn Round.new(number: u32, level: Level) -> Round {
@@ -75,16 +86,15 @@ fn keyboard_for(solution: [Key]) -> Keyboard {
   proved require Keyboard.new(max_presses).lasts_for(solution)
   claim never panics
   claim result.lasts_for(solution)
-  claim every letter: Letter { result.left(letter) >= 1 }
+  claim every letter: Letter { result.left(letter) == needed_presses(letter, solution) }
+  claim spare_presses(result, solution) == 0
 
   var worn = Keyboard.new(1)
   for at, key in solution {
     // A letter that has been met has the presses for the whole solution.
     invariant every letter: Letter {
-      worn.left(letter) >= 1
-        and if solution[..at].has(:letter(letter)) {
-          worn.left(letter) == presses_of(letter, solution)
-        }
+      worn.left(letter)
+        == if solution[..at].has(:letter(letter)) { presses_of(letter, solution) } else { 1 }
     }
 
     if key is :letter(letter) {
@@ -99,6 +109,7 @@ fn keyboard_for(solution: [Key]) -> Keyboard {
 fn add_spare_presses(edit rng: Rng, edit worn: Keyboard, room: Stockroom, most: Size) {
   claim never panics
   claim every letter: Letter { worn.left(letter) >= (old worn).left(letter) }
+  claim worn.presses.sum() <= (old worn).presses.sum() + most
 
   letters = room.open_orders().flat_map(at => room.items[at].name.bytes.map(byte => Letter(byte)))
   for letter in rng.sample(letters, most) {

@@ -54,6 +54,30 @@ test "a round's number and level bring it back" {
   expect Round.new(7, 3).start != Round.new(8, 3).start
 }
 
+// Each letter, once for each of its presses beyond the solution's, or beyond one if that has none.
+fn spare_letters(round: Round) -> Text {
+  var spare = ""
+  for at, presses in round.start.keyboard.presses {
+    letter = Letter('a' + at)
+    used = round.solution.count(key => key == :letter(letter))
+    for _ in max(used, 1)..presses { spare.push(letter) }
+  }
+
+  spare
+}
+
+test "the levels have up to 6, 5, 3, 3 and 2 spare presses" {
+  level = Level(each(1..=top_level))
+  counts = List.filled_by(40, number => spare_letters(Round.new(u32(number), level)).size)
+  expect counts.max() == [6, 5, 3, 3, 2][level - 1]
+}
+
+test "round 4 of level 5 has a spare I and a spare O" {
+  round = Round.new(4, 5)
+  expect count_presses(round.solution) == 25 and round.start.keyboard.presses.sum() == 39
+  expect spare_letters(round) == "io"
+}
+
 fn is_solution(start: Game, solution: [Key]) -> Bool {
   var game = start
   game.press_all(solution) catch _ { return false }
