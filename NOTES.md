@@ -11,6 +11,7 @@ None.
 5. My score is exactly the presses that I wore off the keys, and the known solution is counted in the same way.
 6. Nothing that I do after I've seen a round's solution changes the level of the next round.
 7. The level that the comparison promises is the one that Space gives me.
+8. A round's number and level bring back the same stockroom, orders, keyboard and solution, from one version of the game to the next.
 
 ## Other rules
 - A department is opened by a fragment that only its name has, and then Tab. So opening one costs letters too.

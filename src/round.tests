@@ -1,4 +1,6 @@
-import ./samples { keys, small_game }
+import codec
+import sha256
+import ./samples { keys, small_game, terminal_bytes }
 
 // Plays a round's solution by the spec's words, with none of the game's own rules.
 fn check_solution(round: Round) {
@@ -52,6 +54,27 @@ test "any number gives a round that can be won" (number: u32, level: Level) {
 test "a round's number and level bring it back" {
   expect Round.new(7, 3) == Round.new(7, 3)
   expect Round.new(7, 3).start != Round.new(8, 3).start
+}
+
+fn describe(round: Round) -> Text {
+  room = round.start.room
+  items = room.items.map(item => "{item.department}/{item.name}/{item.status is :ordered}")
+  presses = round.start.keyboard.presses.map(left => "{left}")
+  room.departments.join(" ") + (items + presses).join(" ") + terminal_bytes(round.solution)
+}
+
+// Players pass on a round's number, so an edit to the catalog or the dealing mustn't change it.
+test "rounds are the same from one version to the next" {
+  (level, digest) = each(
+    (1, "05997c355900b6b6"),
+    (2, "48e7e6f5ed46fe9f"),
+    (3, "79bb300a54ea230a"),
+    (4, "aab972e873ce289d"),
+    (5, "9ddfba960f739439"),
+  )
+  numbers = List.filled_by(40, number => u32(number)) + [99_999, u32.max_value()]
+  rounds = numbers.map(number => describe(Round.new(number, Level(level)))).join("\n")
+  expect codec.hex(sha256.sha256(rounds)[..8]) == digest
 }
 
 // Each letter, once for each of its presses beyond the solution's, or beyond one if that has none.
