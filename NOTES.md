@@ -32,6 +32,6 @@ None.
 - The levels have 5, 7, 8, 10 and 12 orders. The next round has the next number, and 0 follows 4294967295.
 - The comparison has a row of keys for each order. A row that's too long is starred and shows only its letters, which go on to more lines if need be. No press is ever left out.
 - The comparison doesn't show the Enter that ends each filled order's row.
-- Alt and a letter are read as Esc and that letter.
+- Alt and a letter are read as Esc and that letter, except for a capital O, since a terminal's codes for other keys begin that way.
 - Capitals count as their letters. Pastes are ignored, and so are the game's keys while the window is too small.
-- Nothing is saved between runs.
+- Nothing is saved between runs, not even which solutions were seen.
