@@ -62,7 +62,7 @@ Proved, for every round and any keys:
 
 The proofs stop at the terminal. These are only tested:
 - That making a round finishes. It deals again until a deal will do, and nothing proves that one comes. Also that a round has its level's number of orders, that some rounds have all of their level's spare presses, and that a number brings its round back. 42 rounds of each level are compared with a recorded digest.
-- Which action each of the terminal's keys stands for, on each screen. This is tried on generated bursts of keys.
+- Which action each of the terminal's keys stands for, on each screen, such as that Ctrl-R starts a new attempt and not a new game that forgets the first one. This is tried on generated bursts of keys.
 - All that's drawn, including the words for a refusal, and that the notice shows when the game is stuck. The board is read back off the screen after each key, on generated rounds.
 - That "Practice" shows on just the practice attempts, and that the level on the comparison's bottom row is the one that Space gives. Both are read off the screen over generated runs of wins, losses and replays.
 - The names, keys and counts that the comparison shows, by order and by letter, and that a long row keeps every press. They're read back off the screen on generated rounds of every level, and the solution that's shown is typed back in, and has to win.
