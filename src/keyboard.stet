@@ -71,3 +71,28 @@ pub fn Keyboard.can_type(self, keys: [Key]) -> Bool {
     else => true
   })
 }
+
+// The most worn keyboard that can type a word of lower-case letters, if any can.
+pub fn Keyboard.just_for(word: [u8]) -> Keyboard? {
+  require word.all(byte => byte is 'a'..='z')
+
+  var needed = Keyboard.new(0)
+  for byte in word {
+    letter = Letter(byte)
+    needed.set(letter, try Presses.of(needed.left(letter) + 1))
+  }
+
+  needed
+}
+
+pub fn Keyboard.covers(self, needed: Keyboard) -> Bool {
+  every at, presses in needed.presses { presses <= @presses[at] }
+}
+
+pub fn Keyboard.less(self, spent: Keyboard) -> Keyboard {
+  proved require @covers(spent)
+
+  var rest = self
+  for at, presses in spent.presses { rest.presses[at] -= presses }
+  rest
+}
