@@ -74,7 +74,14 @@ fn ways_to_isolate(
     }
   }
 
-  fragments = shortest_fragments(name, isolates)
+  // The search may already be longer than it has to be, and then there's no need to erase so much.
+  var fragments = shortest_fragments(name, isolates)
+  for end in 1..=search.size {
+    if name.bytes.contains(search[..end]) and isolates(search[..end]) {
+      fragments.push_unique(search[..end])
+    }
+  }
+
   ways = fragments.map(fragment => retype(search, fragment) + [last])
   prove every wanted: List<u8> {
     if name.bytes.contains(wanted) and isolates(wanted) {

@@ -55,6 +55,8 @@ fn can_win(start: Game) -> Bool {
   false
 }
 
+expect can_win(small_game("gpcsa", "g")) and not can_win(small_game("gpcsa", "g<"))
+
 // Whether a way was found. If so, each of its fetches has to fill its order, and the last has to
 // win.
 fn check_way(start: Game) -> Bool {
@@ -68,6 +70,20 @@ fn check_way(start: Game) -> Bool {
 
   expect game.is_won()
   true
+}
+
+// Leaves out each choice of the first fetch's keys, short of its Enter.
+fn check_no_key_is_spare(game: Game) {
+  first = way_to_win(game)?.first() else return
+  for kept in 0..(1 << (first.keys.size - 1)) - 1 {
+    var next = copy game, fewer = List<Key>()
+    for at, key in first.keys {
+      if key is :fetch or (kept >> at) & 1 == 1 { fewer.push(key) }
+    }
+
+    next.press_all(fewer) catch _ {}
+    expect next.room.items[first.order].status is :ordered or way_to_win(next) is none
+  }
 }
 
 // Names of just four letters hide each other far more than the catalog's do.
@@ -84,12 +100,14 @@ fn tangled_game(edit rng: random.Rng) -> Game {
   Game.new(room, worn)
 }
 
-// Presses random keys until the game is won or lost, and compares the answers after each.
+// Presses random keys until the game is won or lost, and checks the answer after each. A way is
+// checked by playing it, which is much quicker than trying every key.
 fn check_until_decided(edit rng: random.Rng, take start: Game, options: [Key]) {
   var game = start
   loop {
-    is_win_left = can_win(game)
-    expect check_way(game) == is_win_left
+    is_win_left = check_way(game)
+    if not is_win_left { expect not can_win(game) }
+    check_no_key_is_spare(game)
 
     // The answer would be right without this, but could take a very long time.
     if game.search.is_empty() { expect has_enough_presses(game) == is_win_left }
@@ -110,17 +128,22 @@ test "a way is found just when some keys would win, however the names overlap" (
   }
 }
 
+fn near_the_end(round: Round) -> Game {
+  var game = round.start
+  for key in round.solution {
+    if game.room.open_orders().size > 3 { game.press(key) }
+  }
+
+  game
+}
+
 test "a way is found just when some keys would win, late in a dealt round" (
   number: u32,
   level: Level,
 ) {
   set_time_limit(120s)
-  round = Round.new(number, level)
-  var rng = random.new(number), game = round.start
-  for key in round.solution {
-    if game.room.open_orders().size > 3 { game.press(key) }
-  }
-
+  var rng = random.new(number)
+  game = near_the_end(Round.new(number, level))
   check_until_decided(edit rng, game, keys("abcdefghijklmnopqrstuvwxyz<<<<<<!!!!>>>>^"))
 }
 
@@ -130,5 +153,25 @@ test "there's a way after each key of the known solution" {
   for key in round.solution {
     expect check_way(game)
     game.press(key)
+  }
+}
+
+test "a fetch doesn't erase letters that do no harm" {
+  expect keys_to_win(small_game("gphacksa", "hack")) == keys("!sa!g>p!")
+  expect keys_to_win(small_game("gphacksaz", "hackz")) == keys("<!sa!g>p!")
+  expect keys_to_win(small_game("gardpcsa", "gard")) == keys(">p!^c!sa!")
+}
+
+// Late in a round there are presses to spare, so a long search needn't lose it.
+test "no keys could be left out of a fetch, whatever is in the search" (number: u32, level: Level) {
+  set_time_limit(120s)
+  late = near_the_end(Round.new(number, level))
+  names = late.room.departments + late.room.open_orders().map(at => late.room.items[at].name)
+  for name in names {
+    var game = copy late
+    for key in keys("{name.first_bytes(5)}q") {
+      game.press(key) catch _ { break }
+      check_no_key_is_spare(game)
+    }
   }
 }
