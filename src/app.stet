@@ -1,5 +1,6 @@
 // The state of the interface, and what the player can do to it. It knows nothing about the screen.
 import ./game { Game, Refusal }
+import ./hindsight { Hindsight, look_back }
 import ./keyboard { Key }
 import ./round { Level, Round, top_level }
 
@@ -16,6 +17,8 @@ pub type App {
   // Whether this attempt began after the round's solution was shown.
   pub readonly is_practice: Bool = false,
   pub readonly next_level: Level,
+  // This is worked out once, when the player gives up, since the view runs many times.
+  pub readonly hindsight: Hindsight? = none,
 }
   // The game is always this round's start, after the keys that are in its history and no others.
   claim @game.follows_from(@round.start)
@@ -118,6 +121,7 @@ pub fn App.close_help(edit self) {
 pub fn App.end_round(edit self) {
   claim @screen is :report
 
+  if not @game.is_won() { @hindsight = look_back(@round, @game) }
   @screen = :report
 }
 

@@ -1,11 +1,13 @@
 // Draws the end of a round: the player's presses beside those of the known solution.
 import extra/term_ui as ui
 import extra/tui { Run }
+import ./app { App }
 import ./game { Game }
+import ./hindsight { LosingKey }
 import ./keyboard { Key, Letter, count_presses }
-import ./round { Round }
 import ./rules { in_two_parts }
 import ./styles { run }
+import ./wording { in_presses, key_names, lost_at }
 
 const alphabet = "abcdefghijklmnopqrstuvwxyz"
 
@@ -13,8 +15,8 @@ const alphabet = "abcdefghijklmnopqrstuvwxyz"
 const frame_columns = 4
 const label_columns = 16
 
-// The keys between one fetch and the next. `order` is none for presses after the last fetch.
-data Trip { order: Text?, keys: List<Key> }
+// The keys between one fetch and the next. `order` is none for keys after the last fetch.
+data Trip { order: Text?, keys: List<Key>, has_losing_key: Bool = false }
 
 spec fn Trip.with_fetch(self) -> [Key] {
   if @order is none { @keys } else { @keys + [Key.fetch] }
@@ -33,7 +35,8 @@ proof fn next_key_is_accepted(start: Game, game: Game, keys: [Key], at: Int) {
 }
 
 // Replays keys that this game has accepted before, to see which order each was spent on.
-fn trips(start: Game, keys: [Key]) -> List<Trip> {
+// `losing_at` is the position of the losing key.
+fn trips(start: Game, keys: [Key], losing_at: Size? = none) -> List<Trip> {
   proved require start.state().after_all(keys) is not none and start.keyboard.lasts_for(keys)
   claim never panics
 
@@ -60,25 +63,34 @@ fn trips(start: Game, keys: [Key]) -> List<Trip> {
     order = game.order_in_reach()
     game.press(key) catch _ { panic("a key was refused in its replay") }
     if key is :fetch {
-      done.push(Trip { order, keys: keys[from..at] })
+      has_losing_key = losing_at is some(lost) and from <= lost <= at
+      done.push(Trip { order, keys: keys[from..at], has_losing_key })
       from = at + 1
     }
   }
 
-  if count_presses(keys[from..]) > 0 { done.push(Trip { order: none, keys: keys[from..] }) }
+  is_lost_late = losing_at is some(lost) and lost >= from
+  if is_lost_late or count_presses(keys[from..]) > 0 {
+    done.push(Trip { order: none, keys: keys[from..], has_losing_key: is_lost_late })
+  }
+
   done
 }
 
 // With 12 orders and three presses of every letter, this leaves no row to spare on 80 by 24.
-pub fn show(round: Round, game: Game, is_practice: Bool, columns: Size) {
-  proved require game.follows_from(round.start)
-
-  played = trips(round.start, game.history)
+pub fn show(app: App, columns: Size) {
+  round = app.round
+  game = app.game
+  losing_key = app.hindsight?.losing_key
+  played = trips(round.start, game.history, losing_key?.at)
   planned = trips(round.start, round.solution)
   key_columns = columns / 2 - frame_columns - label_columns
 
-  practice = run(if is_practice { "Practice: " } else { "" }, styles.caution)
-  ui.styled_text([practice, verdict(game, count_presses(round.solution))], align: :center)
+  practice = run(if app.is_practice { "Practice: " } else { "" }, styles.caution)
+  ui.styled_text(
+    [practice, verdict(game, count_presses(round.solution), losing_key)],
+    align: :center,
+  )
   ui.row(() => {
     note = if played.all(trip => trip.fits(key_columns)) { "" } else { " (* letters only)" }
     ui.panel("You: {in_presses(game.presses())}{note}", width: :fill, padding: (1, 0), () => {
@@ -101,11 +113,12 @@ pub fn show(round: Round, game: Game, is_practice: Bool, columns: Size) {
   })
 }
 
-fn verdict(game: Game, known: Size) -> Run {
+fn verdict(game: Game, known: Size, losing_key: LosingKey? = none) -> Run {
   unfilled = game.room.open_orders().size
   extra = game.presses() - known
   if unfilled > 0 {
-    run("{unfilled.with_noun("order", "orders")} went unfilled. There was a way.", styles.bad)
+    why = if losing_key is some(losing) { lost_at(losing) } else { "A win was still left." }
+    run("{unfilled.with_noun("order", "orders")} went unfilled. {why}", styles.bad)
   } else if extra > 0 {
     run("All orders filled, in {in_presses(extra)} more than the known solution.", styles.good)
   } else if extra == 0 {
@@ -115,8 +128,6 @@ fn verdict(game: Game, known: Size) -> Run {
   }
 }
 
-fn in_presses(count: Int) -> Text { count.with_noun("press", "presses") }
-
 fn Trip.fits(self, key_columns: Int) -> Bool {
   key_names(@keys).sum(name => name.text.char_count()) <= key_columns
 }
@@ -124,7 +135,8 @@ fn Trip.fits(self, key_columns: Int) -> Bool {
 // There's no limit to the free keys, so a trip that doesn't fit on one row leaves them out. Its
 // presses go on as many rows as they need.
 fn trip_rows(trip: Trip, key_columns: Int) {
-  name = if trip.order is some(order) { "✓ {order}" } else { "  (nothing)" }
+  sign = if trip.has_losing_key { "!" } else if trip.order is none { " " } else { "✓" }
+  name = "{sign} {trip.order else "(nothing)"}"
   cost = "{count_presses(trip.keys)}"
   is_whole = trip.fits(key_columns)
   mark = if is_whole { "" } else { "*" }
@@ -135,26 +147,6 @@ fn trip_rows(trip: Trip, key_columns: Int) {
       for keys in shown.chunks(key_columns) { ui.styled_text(key_names(keys), wraps: false) }
     })
   })
-}
-
-fn key_names(keys: [Key]) -> List<Run> {
-  var runs = List<Run>()
-  for at, key in keys {
-    if at > 0 and (key is :open | :back or keys[at - 1] is :open | :back) { runs.push(run(" ")) }
-    runs.push(key_name(key))
-  }
-
-  runs
-}
-
-fn key_name(key: Key) -> Run {
-  match key {
-    :letter(letter) => run("{Char(letter)}", styles.wanted)
-    :erase => run("←", styles.bad)
-    :fetch => run("Enter", styles.faded)
-    :open => run("Tab", styles.faded)
-    :back => run("Esc", styles.faded)
-  }
 }
 
 fn letter_row(title: Str, cell: fn(Letter) -> Run) {

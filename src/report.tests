@@ -1,6 +1,6 @@
 import random
 import ./app { App }
-import ./round { Level, top_level }
+import ./round { Level, Round, top_level }
 import ./samples { keys, small_game, terminal_bytes, type_into }
 
 test "each press is put down to the order that it came before, or else to nothing" {
@@ -19,7 +19,8 @@ test "the verdict says how the presses compare" {
 }
 
 test "giving up early doesn't beat the known solution" {
-  expect verdict(small_game("c", "c!"), 5).text == "2 orders went unfilled. There was a way."
+  expect verdict(small_game("gpcsa", "c!"), 5).text
+    == "2 orders went unfilled. A win was still left."
 }
 
 test "a practice attempt's comparison differs by just that word" {
@@ -34,7 +35,13 @@ test "a practice attempt's comparison differs by just that word" {
 }
 
 // One row of a panel. `typed` is what a terminal sends for the keys that it shows.
-data Row { name: Text, presses: Int, typed: Text, is_starred: Bool = false }
+data Row {
+  name: Text,
+  presses: Int,
+  typed: Text,
+  is_starred: Bool = false,
+  is_losing: Bool = false,
+}
 
 // What the screen says about the player, or about the known solution.
 data Side { total: Int, rows: List<Row>, unfilled: List<Text>, by_letter: List<Int> }
@@ -68,6 +75,7 @@ fn read_side(screen: Str, who: Str) -> Side {
         [more] => side.rows[side.rows.size - 1].typed += more
         ["✗", name] => side.unfilled.push(name)
         ["✓", ..] => side.rows.push(read_row(words[1..]))
+        ["!", ..] => side.rows.push(Row { ..read_row(words[1..]), is_losing: true })
         else => side.rows.push(read_row(words))
       }
     } else if line.trim().strip_prefix(who) is some(cells) {
@@ -79,8 +87,8 @@ fn read_side(screen: Str, who: Str) -> Side {
 }
 
 // What that side should say of these keys. It leaves out the ones that are refused, and watches the
-// shelves to see what's fetched.
-fn expected_side(start: Game, pressed: [Key]) -> Side {
+// shelves to see what's fetched. `losing_at` counts the accepted keys before the losing one.
+fn expected_side(start: Game, pressed: [Key], losing_at: Size? = none) -> Side {
   var side = Side { total: 0, rows: [], unfilled: [], by_letter: List.filled(26, 0) }
   blank = Row { name: "(nothing)", presses: 0, typed: "" }
   var game = start, row = blank
@@ -89,6 +97,7 @@ fn expected_side(start: Game, pressed: [Key]) -> Side {
     if orders.is_empty() { break }
 
     game.press(key) catch _ { continue }
+    if losing_at == game.history.size - 1 { row.is_losing = true }
     if orders.first_where(at => game.room.items[at].status is :fetched) is some(at) {
       side.rows.push(Row { ..row, name: game.room.items[at].name })
       row = blank
@@ -103,7 +112,7 @@ fn expected_side(start: Game, pressed: [Key]) -> Side {
     }
   }
 
-  if row.presses > 0 { side.rows.push(row) }
+  if row.presses > 0 or row.is_losing { side.rows.push(row) }
   for item in game.room.items {
     if item.status is :ordered { side.unfilled.push(item.name) }
   }
@@ -165,7 +174,7 @@ fn check_comparison(number: u32, level: Level) {
   pressed = clumsy_keys(app.round)
   screen = type_into(edit app, "{terminal_bytes(pressed)}\x07").text()
   shown = read_side(screen, "You")
-  player = expected_side(app.round.start, pressed)
+  player = expected_side(app.round.start, pressed, app.hindsight?.losing_key?.at)
   known = expected_side(app.round.start, app.round.solution)
   expect read_side(screen, "Known") == known
   expect screen.contains("Presses {player.total} (known: {known.total})")
@@ -236,7 +245,7 @@ fn check_every_press(round: Round, pressed: [Key], columns: Int) {
   var app = App.new(round)
   screen = type_into(edit app, "{terminal_bytes(pressed)}\x07", (columns, 24)).text()
   expect presses_alone(read_side(screen, "You"))
-    == presses_alone(expected_side(round.start, pressed))
+    == presses_alone(expected_side(round.start, pressed, app.hindsight?.losing_key?.at))
   expect read_side(screen, "Known") == expected_side(round.start, round.solution)
   expect screen.contains("quit") and not screen.contains("…")
 }
@@ -255,4 +264,50 @@ test "there's room for a whole keyboard's presses, above the longest list of ord
   // The last has 42 presses, which is more than two rows hold.
   round = Round.new(u32(each(0, 1, 3697)), top_level)
   check_every_press(round, keys(alphabet.repeat(3)).flat_map(key => [key, Key.back]), 80)
+}
+
+// The names in the player's rows that begin with "!".
+fn losing_rows(screen: Str) -> List<Text> {
+  read_side(screen, "You").rows.filter(row => row.is_losing).map(row => row.name)
+}
+
+const level_5_loss = "oc\rhf\rrp\rgl\rv\rwr\rsw\ru\tta\ren\tt\r"
+
+test "the comparison tells the losing key, and marks its row" {
+  (number, level, typed, told, name) = each(
+    (4, 1, "y\rbi\rbu\r", "2 orders went unfilled. Lost at Enter, with 5 presses spent.", "bucket"),
+    (
+      7,
+      1,
+      "a\tb\rmp\r\x1b",
+      "3 orders went unfilled. Lost at Esc, with 4 presses spent.",
+      "(nothing)",
+    ),
+    (5, 1, "es\rta\rbl\rnd\r", "1 order went unfilled. Lost at E, with 1 press spent.", "matches"),
+    (1, 5, level_5_loss, "3 orders went unfilled. Lost at Enter, with 2 presses spent.", "socket"),
+  )
+  var app = App.new(Round.new(u32(number), Level(level)))
+  screen = type_into(edit app, "{typed}\x07").text()
+  expect screen.lines()[1].trim() == told and losing_rows(screen) == [name]
+}
+
+test "a losing key after the last fetch has a row, even with no presses" {
+  var app = App.new(Round.new(7, 1))
+  expect type_into(edit app, "a\tb\rmp\r\x1b\x07").text().contains("│ ! (nothing)  0  Esc ")
+}
+
+test "Backspace and Tab can be losing keys too" {
+  (typed, told) = each(
+    ("\x7f", "Lost at Backspace, with 7 presses spent."),
+    ("\t", "Lost at Tab, with 7 presses spent."),
+  )
+  var app = App.new(Round.new(3, 1))
+  expect type_into(edit app, "ol\rma\rut\rr{typed}\x07").text().contains(told)
+}
+
+test "no row is marked if a win was still left" {
+  var app = App.new(Round.new(1, 1))
+  screen = type_into(edit app, "th\r\x07").text()
+  expect screen.lines()[1].trim() == "4 orders went unfilled. A win was still left."
+  expect not screen.contains("!")
 }

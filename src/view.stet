@@ -119,7 +119,7 @@ fn play(edit app: App) {
 fn review(edit app: App, columns: Size) {
   proved require app.screen is :report
 
-  report.show(app.round, app.game, app.is_practice, columns)
+  report.show(app, columns)
   key_help([
     ("Space", "next round (level {app.next_level})"),
     ("^R", "play this one again"),
