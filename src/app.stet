@@ -19,6 +19,8 @@ pub type App {
   pub readonly next_level: Level,
   // This is worked out once, when the player gives up, since the view runs many times.
   pub readonly hindsight: Hindsight? = none,
+  // Whether the comparison has "From there" in place of the known solution.
+  pub readonly shows_from_there: Bool = false,
 }
   // The game is always this round's start, after the keys that are in its history and no others.
   claim @game.follows_from(@round.start)
@@ -123,6 +125,10 @@ pub fn App.end_round(edit self) {
 
   if not @game.is_won() { @hindsight = look_back(@round, @game) }
   @screen = :report
+}
+
+pub fn App.swap_panel(edit self) {
+  if @hindsight is not none { @shows_from_there = not @shows_from_there }
 }
 
 // The orders go back on the shelves along with the presses, so starting again refunds nothing.

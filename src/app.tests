@@ -15,7 +15,9 @@ fn screen_after(edit app: App, typed: Str) -> Text { type_into(edit app, typed).
 
 fn check_promise(edit app: App, level: Int) {
   bottom_row = screen_after(edit app, "").lines()[23]
-  expect bottom_row.trim() == "Space next round (level {level})  ^R play this one again  ^Q quit"
+  tab = if app.game.is_won() { "" } else { "Tab from there  " }
+  expect bottom_row.trim()
+    == "Space next round (level {level})  {tab}^R play this one again  ^Q quit"
 }
 
 fn check_space_gives(edit app: App, number: Int, level: Int) {

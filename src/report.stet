@@ -100,10 +100,16 @@ pub fn show(app: App, columns: Size) {
       }
     })
 
-    known = in_presses(count_presses(round.solution))
-    ui.panel("Known solution: {known}", width: :fill, padding: (1, 0), () => {
-      for trip in planned { trip_rows(trip, key_columns) }
-    })
+    if app.shows_from_there and app.hindsight is some(seen) {
+      ui.panel("From there", width: :fill, padding: (1, 0), () => {
+        for fetch in seen.way { fetch_rows(game.room.items[fetch.order].name, fetch.keys) }
+      })
+    } else {
+      known = in_presses(count_presses(round.solution))
+      ui.panel("Known solution: {known}", width: :fill, padding: (1, 0), () => {
+        for trip in planned { trip_rows(trip, key_columns) }
+      })
+    }
   })
 
   ui.column(padding: (10, 0), () => {
@@ -137,16 +143,28 @@ fn Trip.fits(self, key_columns: Int) -> Bool {
 fn trip_rows(trip: Trip, key_columns: Int) {
   sign = if trip.has_losing_key { "!" } else if trip.order is none { " " } else { "✓" }
   name = "{sign} {trip.order else "(nothing)"}"
-  cost = "{count_presses(trip.keys)}"
   is_whole = trip.fits(key_columns)
   mark = if is_whole { "" } else { "*" }
   shown = trip.keys.filter(key => is_whole or key is :letter(_))
   ui.row(() => {
-    ui.label("{name.pad_end(11)} {cost.pad_start(2)}{mark}", width: :fixed(label_columns))
+    row_label(name, trip.keys, mark)
     ui.column(() => {
       for keys in shown.chunks(key_columns) { ui.styled_text(key_names(keys), wraps: false) }
     })
   })
+}
+
+// These keys are there to be typed, so a long row goes on to more lines with all of them.
+fn fetch_rows(order: Str, keys: [Key]) {
+  ui.row(() => {
+    row_label("✓ {order}", keys)
+    ui.column(width: :fill, () => ui.styled_text(key_names(keys.filter(key => key is not :fetch))))
+  })
+}
+
+fn row_label(name: Str, keys: [Key], mark: Str = "") {
+  cost = "{count_presses(keys)}"
+  ui.label("{name.pad_end(11)} {cost.pad_start(2)}{mark}", width: :fixed(label_columns))
 }
 
 fn letter_row(title: Str, cell: fn(Letter) -> Run) {

@@ -67,16 +67,19 @@ fn read_side(screen: Str, who: Str) -> Side {
   var side = Side { total: -1, rows: [], unfilled: [], by_letter: [] }
   for line in screen.lines() {
     if line.starts_with("╭") {
-      side.total = read_number(line.split_text(": ").list()[panel + 1].cut(' ').0)
+      // "From there" has no total.
+      if line.split_text(": ").get(panel + 1) is some(title) {
+        side.total = read_number(title.cut(' ').0)
+      }
     } else if line.starts_with("│") {
       words = line.split_text("│").list()[1 + 2 * panel].words().list()
       match words {
         [] => {}
-        [more] => side.rows[side.rows.size - 1].typed += more
         ["✗", name] => side.unfilled.push(name)
         ["✓", ..] => side.rows.push(read_row(words[1..]))
         ["!", ..] => side.rows.push(Row { ..read_row(words[1..]), is_losing: true })
-        else => side.rows.push(read_row(words))
+        ["(nothing)", ..] => side.rows.push(read_row(words))
+        else => side.rows[side.rows.size - 1].typed += read_keys(words.join(" "))
       }
     } else if line.trim().strip_prefix(who) is some(cells) {
       side.by_letter = cells.words().map(cell => if cell == "·" { 0 } else { read_number(cell) })
@@ -310,4 +313,86 @@ test "no row is marked if a win was still left" {
   screen = type_into(edit app, "th\r\x07").text()
   expect screen.lines()[1].trim() == "4 orders went unfilled. A win was still left."
   expect not screen.contains("!")
+}
+
+// Gives up after these keys, and reads the rows of "From there".
+fn from_there(edit app: App, typed: Str) -> List<Row> {
+  screen = type_into(edit app, "{typed}\x07\t").text()
+  expect screen.contains("╭ From there ─") and not screen.contains("Known solution")
+  expect screen.contains("Known  ") and screen.contains("quit") and not screen.contains("…")
+  read_side(screen, "Known").rows
+}
+
+// Starts again, and types the keys in `before`, and then each row and its Enter.
+fn check_rows_win(edit app: App, before: Str, rows: [Row]) {
+  _ = type_into(edit app, "\x12{before}")
+  for row in rows {
+    expect app.screen is :board and row.presses == letters_in(row.typed).size
+    _ = type_into(edit app, "{row.typed}\r")
+    expect app.notice == :fetched(row.name)
+  }
+
+  expect app.game.is_won()
+}
+
+test "\"From there\" wins from just before the losing key, or from where the player gave up" {
+  (number, level, before, after, count) = each(
+    (4, 1, "y\rbi\rbu", "\r", 3),
+    (7, 1, "a\tb\rmp\r", "\x1b", 3),
+    (5, 1, "", "es\rta\rbl\rnd\r", 5),
+    (1, 1, "th\r", "", 4),
+    (1, 5, "oc", level_5_loss[2..], 12),
+  )
+  var app = App.new(Round.new(u32(number), Level(level)))
+  rows = from_there(edit app, "{before}{after}")
+  expect rows.size == count
+  check_rows_win(edit app, before, rows)
+}
+
+test "\"From there\" starts from the search and the list as they were" {
+  (number, typed, row) = each(
+    (4, "y\rbi\rbu\r", "││ ✓ label      2  ←el  "),
+    (7, "a\tb\rmp\r\x1b", "││ ✓ map        2  ap  "),
+  )
+  var app = App.new(Round.new(u32(number), 1))
+  expect type_into(edit app, "{typed}\x07\t").text().lines()[3].contains(row)
+}
+
+test "\"From there\" wins after any attempt" (number: u32, level: Level, is_frantic: Bool) {
+  set_time_limit(120s)
+  var app = App.new(Round.new(number, level))
+  pressed = if is_frantic { frantic_keys(app.round) } else { clumsy_keys(app.round) }
+  _ = type_into(edit app, terminal_bytes(pressed))
+  if app.game.is_won() { return }
+
+  rows = from_there(edit app, "")
+  history = copy app.game.history
+  safe = app.hindsight?.losing_key?.at else history.size
+  check_rows_win(edit app, terminal_bytes(history[..safe]), rows)
+}
+
+test "a long row of \"From there\" keeps every key" {
+  before = "s\tm\rpi\r\x1bed\rhe\rbcfgjklnoqruvwxyzeds"
+  var app = App.new(Round.new(1, 1))
+  rows = from_there(edit app, before)
+  expect rows.size == 1 and rows[0].typed.size > 20
+  check_rows_win(edit app, before, rows)
+}
+
+test "Tab swaps just the right-hand panel, and each comparison opens on the known solution" {
+  var app = App.new(Round.new(4, 1))
+  first = type_into(edit app, "y\rbi\rbu\r\x07").text()
+  second = type_into(edit app, "\t").text()
+  expect first.contains("Tab from there") and second.contains("Tab solution")
+  expect second.lines()[..2] == first.lines()[..2]
+  expect read_side(second, "You") == read_side(first, "You")
+  expect read_side(second, "Known").by_letter == read_side(first, "Known").by_letter
+  expect type_into(edit app, "\t").text() == first
+  expect type_into(edit app, "\t{each("\x12", " ")}\x07").text().contains("Known solution")
+}
+
+test "after a win, Tab does nothing" {
+  var app = App.new(Round.new(1, 1))
+  won = type_into(edit app, terminal_bytes(app.round.solution)).text()
+  expect type_into(edit app, "\t").text() == won and not won.contains("Tab from there")
 }

@@ -120,11 +120,18 @@ fn review(edit app: App, columns: Size) {
   proved require app.screen is :report
 
   report.show(app, columns)
-  key_help([
-    ("Space", "next round (level {app.next_level})"),
+  next_round = "next round (level {app.next_level})"
+  var keys: List<(Str, Str)> = [
+    ("Space", next_round),
     ("^R", "play this one again"),
     ("^Q", "quit"),
-  ])
+  ]
+  if app.hindsight is not none {
+    keys.insert(1, ("Tab", if app.shows_from_there { "solution" } else { "from there" }))
+  }
+
+  key_help(keys)
+  if ui.is_pressed(:tab) { app.swap_panel() }
   if ui.is_pressed(:char(' ')) { app.next_round() }
   if ui.is_pressed(:char('r'), mods: :ctrl) { app.restart() }
 }

@@ -141,6 +141,7 @@ fn act(edit app: App, action: Action) -> Text {
   match action {
     :game(key) => {
       if screen is :board { app.press(key) }
+      if screen is :report and key is :open { app.swap_panel() }
       if screen is :help and key is :fetch | :back { app.close_help() }
       terminal_bytes([key])
     }
