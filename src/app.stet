@@ -1,6 +1,7 @@
 // The state of the interface, and what the player can do to it. It knows nothing about the screen.
 import ./game { Game, Refusal }
 import ./hindsight { Hindsight, look_back }
+import ./hints { Hint }
 import ./keyboard { Key }
 import ./round { Level, Round, top_level }
 
@@ -17,6 +18,9 @@ pub type App {
   // Whether this attempt began after the round's solution was shown.
   pub readonly is_practice: Bool = false,
   pub readonly next_level: Level,
+  pub readonly hint: Hint? = none,
+  // Whether any attempt at this round has had a hint.
+  pub readonly is_hinted: Bool = false,
   // This is worked out once, when the player gives up, since the view runs many times.
   pub readonly hindsight: Hindsight? = none,
   // Whether the comparison has "From there" in place of the known solution.
@@ -38,9 +42,10 @@ pub type App {
   claim if @game.state().is_won() { @screen is :report }
   claim every method except [restart, next_round] { @is_practice == old @is_practice }
 
-  // The first attempt to end decides the round. A win goes up a level, and a loss stays at its own.
+  // The first attempt to end decides the round. Only a win without a hint goes up a level.
   claim if not @is_practice {
-    @next_level == @round.level + Int(@game.state().is_won() and @round.level < 5)
+    @next_level
+      == @round.level + Int(@game.state().is_won() and not @is_hinted and @round.level < 5)
   }
 
   // Nothing that's done after the solution has been shown changes the next round's level.
@@ -96,10 +101,23 @@ pub fn App.press(edit self, key: Key) {
   }
 
   @notice = if key is :fetch and order is some(name) { :fetched(name) } else { none }
+  @hint = @hint?.after(key)
   if @game.is_won() {
-    if not @is_practice { @next_level = min(@round.level + 1, top_level) }
+    if not @is_practice and not @is_hinted { @next_level = min(@round.level + 1, top_level) }
     @screen = :report
   }
+}
+
+pub fn App.ask_for_hint(edit self) {
+  proved require @screen is :board
+
+  @hint = if @hint is some(shown) { shown.in_full() } else { Hint.new(@round, @game) }
+  @is_hinted = true
+}
+
+// The word that says why this attempt can't win a level.
+pub fn App.handicap(self) -> Str? {
+  if @is_practice { "Practice" } else if @is_hinted { "Hinted" } else { none }
 }
 
 pub fn App.press_arrow(edit self) {
@@ -136,7 +154,7 @@ pub fn App.restart(edit self) {
   claim @is_at_start() and @is_practice == (old self).has_shown_solution()
 
   is_practice = @is_practice or @screen is :report
-  self = App { ..App.new(@round), is_practice, next_level: @next_level }
+  self = App { ..App.new(@round), is_practice, is_hinted: @is_hinted, next_level: @next_level }
 }
 
 pub fn App.next_round(edit self) {

@@ -1,9 +1,11 @@
-// Practice and the next level, as a player sees them. These tests type keys into the real view.
+// Practice, hints and the next level, as a player sees them. These tests type keys into the real
+// view.
 import ./round { Level }
 import ./samples { terminal_bytes, type_into }
 
 const restart = "\x12"
 const give_up = "\x07"
+const hint = "\x14"
 
 // These win rounds 1 and 2 of level 1.
 const win = "s\tm\rpi\r\x1bed\rhe\rta\r"
@@ -23,7 +25,8 @@ fn check_promise(edit app: App, level: Int) {
 fn check_space_gives(edit app: App, number: Int, level: Int) {
   check_promise(edit app, level)
   screen = screen_after(edit app, " ")
-  expect screen.contains("Level {level}/5   Round {number} ") and not screen.contains("Practice")
+  expect screen.contains("Level {level}/5   Round {number} ")
+  expect not screen.contains("Practice") and not screen.contains("Hint")
 }
 
 test "a win goes up a level" {
@@ -84,7 +87,7 @@ test "practice fits on 80 by 24 in the round with the longest number" {
 }
 
 // What a player may do before starting again, without ending an attempt.
-type Dither = nearly_win | read_help | press_arrow
+type Dither = nearly_win | read_help | press_arrow | take_hint
 type Dithers = List<Dither> where it.size <= 2
 
 data Attempt { dithers: Dithers, is_win: Bool }
@@ -99,6 +102,7 @@ fn play(edit app: App, attempt: Attempt, is_practice: Bool) {
       :nearly_win => solution.trim_suffix("\r")
       :read_help => "? "
       :press_arrow => "\x1b[C"
+      :take_hint => hint
     }
 
     expect screen_after(edit app, typed).contains("Practice") == is_practice
@@ -107,6 +111,7 @@ fn play(edit app: App, attempt: Attempt, is_practice: Bool) {
 
   comparison = screen_after(edit app, if attempt.is_win { solution } else { give_up })
   expect comparison.contains(if attempt.is_win { "All orders filled" } else { "went unfilled" })
+  expect comparison.contains("Hinted") == (not is_practice and attempt.dithers.has(:take_hint))
   expect comparison.contains("Practice") == is_practice and not comparison.contains("…")
 }
 
@@ -119,7 +124,7 @@ test "the first attempt to end decides the next level, whatever follows it" (
   var app = App.new(Round.new(first_number, first_level))
   var number = first_number, level: Int = first_level
   for attempts in rounds {
-    if attempts[0].is_win and level < 5 { level += 1 }
+    if attempts[0].is_win and not attempts[0].dithers.has(:take_hint) and level < 5 { level += 1 }
     for at, attempt in attempts {
       if at > 0 { expect screen_after(edit app, restart).contains("Practice") }
       play(edit app, attempt, is_practice: at > 0)

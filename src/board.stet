@@ -3,15 +3,17 @@ import extra/term_ui as ui
 import extra/tui { Run, Style }
 import ./app { App, Notice }
 import ./game { Game, Refusal }
+import ./hints { Hint }
 import ./keyboard { Letter, keycap, max_presses }
 import ./routes { is_stuck }
 import ./stockroom { Item }
 import ./styles { run }
+import ./wording { key_names, lost_at }
 
 const key_rows = ["qwertyuiop", "asdfghjkl", "zxcvbnm"]
 
 pub fn show(app: App) {
-  title = if app.is_practice { "Stockroom (Practice)" } else { "Stockroom" }
+  title = if app.handicap() is some(word) { "Stockroom ({word})" } else { "Stockroom" }
   ui.row(() => {
     ui.panel("Orders", width: :fixed(15), padding: (1, 0), () => orders(app))
     ui.panel(title, width: :fill, padding: (1, 0), () => ui.row(() => {
@@ -24,7 +26,7 @@ pub fn show(app: App) {
   ui.column(padding: (2, 0), () => {
     prompt(app.game)
     ui.styled_text([status(app)], wraps: false)
-    ui.label("")
+    if app.hint is some(hint) { ui.styled_text(hint_row(app.game, hint)) } else { ui.label("") }
     for indent, letters in key_rows { key_row(app.game, letters, indent) }
   })
 }
@@ -130,6 +132,14 @@ fn outlook(game: Game) -> Run {
   if order is some(name) { text.add(" Enter fetches the {name}.") }
   if department is some(name) { text.add(" Tab opens {name.upper_ascii()}.") }
   run(text, if order is none { styles.plain } else { styles.good })
+}
+
+fn hint_row(game: Game, hint: Hint) -> List<Run> {
+  match hint {
+    :order(fetch) => [run("Hint: fetch the {game.room.items[fetch.order].name} next.")]
+    :keys(fetch) => [run("Hint: {game.room.items[fetch.order].name}: ")] + key_names(fetch.keys)
+    :lost(losing) => [run("Hint: no win is left. {lost_at(losing)}", styles.bad)]
+  }
 }
 
 // Each letter has a full dot for a press that's left, and an empty one for a press that's spent.

@@ -86,9 +86,9 @@ pub fn show(app: App, columns: Size) {
   planned = trips(round.start, round.solution)
   key_columns = columns / 2 - frame_columns - label_columns
 
-  practice = run(if app.is_practice { "Practice: " } else { "" }, styles.caution)
+  handicap = run(if app.handicap() is some(word) { "{word}: " } else { "" }, styles.caution)
   ui.styled_text(
-    [practice, verdict(game, count_presses(round.solution), losing_key)],
+    [handicap, verdict(game, count_presses(round.solution), losing_key)],
     align: :center,
   )
   ui.row(() => {

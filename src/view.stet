@@ -31,6 +31,8 @@ const controls: List<(Text, Text)> = [
   ("", "Its list is short, so one letter may be enough there."),
   ("Esc", "Clear the search, and go back to the list of everything."),
   ("Backspace", "Erase a letter. You don't get its press back."),
+  ("Ctrl-T", "Ask for a hint, and again for its keys. It spends no press,"),
+  ("", "but winning the round then doesn't go up a level."),
   ("Ctrl-R", "Start the round again."),
   ("Ctrl-G", "Give up, and see the known solution."),
 ]
@@ -99,20 +101,25 @@ fn play(edit app: App) {
     true
   })
 
+  if ui.is_pressed(:char('t'), mods: :ctrl) { app.ask_for_hint() }
   if ui.is_pressed(:char('r'), mods: :ctrl) { app.restart() }
   if ui.is_pressed(:char('g'), mods: :ctrl) { app.end_round() }
   if ui.is_pressed(:char('?')) { app.open_help() }
 
   board.show(app)
-  key_help([
-    ("Enter", "fetch"),
-    ("Tab", "open"),
-    ("Esc", "back"),
-    ("^R", "restart"),
-    ("^G", "give up"),
-    ("^Q", "quit"),
-    ("?", "help"),
-  ])
+  key_help(
+    [
+      ("Enter", "fetch"),
+      ("Tab", "open"),
+      ("Esc", "back"),
+      ("^T", "hint"),
+      ("^R", "restart"),
+      ("^G", "give up"),
+      ("^Q", "quit"),
+      ("?", "help"),
+    ],
+    is_tight: true,
+  )
 }
 
 // No letter does anything here, and nor does Enter, so one key too many can't skip the comparison.
@@ -147,12 +154,13 @@ fn game_key(event: tui.Event) -> Key? {
   }
 }
 
-// The bottom row. `ui.key_help` wouldn't list the keys that are intercepted.
-fn key_help(keys: [(Str, Str)]) {
+// The bottom row. `ui.key_help` wouldn't list the keys that are intercepted. A tight row
+// has one space between its entries, and not two.
+fn key_help(keys: [(Str, Str)], is_tight: Bool = false) {
   ui.spacer()
   runs = keys.flat_map(((key, action)) => [
     styles.run(" {key} ", styles.heading),
-    styles.run("{action} ", styles.faded),
+    styles.run(if is_tight { action } else { "{action} " }, styles.faded),
   ])
   ui.styled_text(runs, wraps: false)
 }

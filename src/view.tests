@@ -132,7 +132,7 @@ test "each letter, small or capital, wears its own key" {
   expect app.game.history == [Key.letter(Letter('a' + at))]
 }
 
-type Action = game(Key) | solve | arrow | question_mark | space | restart | give_up
+type Action = game(Key) | solve | arrow | question_mark | space | hint | restart | give_up
 type Actions = List<Action> where it.size <= 30
 
 // What README.md says that a key does on each screen. Returns what a terminal sends for it.
@@ -161,6 +161,10 @@ fn act(edit app: App, action: Action) -> Text {
     :space => {
       if screen is :report { app.next_round() } else { app.close_help() }
       " "
+    }
+    :hint => {
+      if screen is :board { app.ask_for_hint() }
+      "\x14"
     }
     :restart => {
       if screen is not :help { app.restart() }

@@ -19,7 +19,8 @@ pub fn lost_at(losing: LosingKey) -> Text {
 pub fn key_names(keys: [Key]) -> List<Run> {
   var runs = List<Run>()
   for at, key in keys {
-    if at > 0 and (key is :open | :back or keys[at - 1] is :open | :back) { runs.push(run(" ")) }
+    is_word = key is :fetch | :open | :back
+    if at > 0 and (is_word or keys[at - 1] is :open | :back) { runs.push(run(" ")) }
     runs.push(key_name(key))
   }
 

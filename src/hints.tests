@@ -1,0 +1,149 @@
+// Hints, as a player sees them. These tests type keys into the real view.
+import random
+import ./app { App }
+import ./round { Level, top_level }
+import ./samples { keys, terminal_bytes, type_into }
+
+const hint = "\x14"
+const restart = "\x12"
+const give_up = "\x07"
+
+// In round 3 of level 1, these leave just one way to go on.
+const nearly_lost = "ol\rma\rut\rr"
+
+fn screen_after(edit app: App, typed: Str) -> Text { type_into(edit app, typed).text() }
+
+// The hint's row, or "" if there's none.
+fn hint_after(edit app: App, typed: Str) -> Text {
+  screen = screen_after(edit app, typed)
+  expect screen.contains("quit") and not screen.contains("…")
+  (screen.lines().first_where(line => line.contains("Hint: ")) else "").trim()
+}
+
+test "a hint names an order and then its keys, and costs the level but no press" {
+  var app = App.new(Round.new(3, 1))
+  expect not screen_after(edit app, nearly_lost).contains("Hint")
+  before = copy app.game
+  expect hint_after(edit app, hint) == "Hint: fetch the lantern next." and app.game == before
+  expect screen_after(edit app, "").contains(each("Stockroom (Hinted)", "Presses 7 ", ": r█"))
+  expect hint_after(edit app, hint) == "Hint: lantern: n Enter"
+  expect hint_after(edit app, hint) == "Hint: lantern: n Enter" and app.game == before
+  expect hint_after(edit app, "n") == "Hint: lantern: Enter"
+  expect hint_after(edit app, "\r") == ""
+
+  comparison = screen_after(edit app, "d\tch\r")
+  expect comparison.contains("Hinted: All orders") and comparison.contains("next round (level 1)")
+  next = screen_after(edit app, " ")
+  expect next.contains("Level 1/5   Round 4 ") and not next.contains("Hinted")
+}
+
+test "a hint that no win is left shows beside the stuck notice, and outlasts starting again" {
+  var app = App.new(Round.new(3, 1))
+  expect hint_after(edit app, "{nearly_lost}c\r{hint}{each("", hint)}")
+    == "Hint: no win is left. Lost at C, with 8 presses spent."
+  expect screen_after(edit app, "").contains("No order can be reached now.")
+  expect hint_after(edit app, restart) == "" and screen_after(edit app, "").contains("Hinted")
+
+  comparison = screen_after(edit app, "rn\rs\tp\ro\ru\tch\rl\r")
+  expect comparison.contains("Hinted: All orders") and comparison.contains("next round (level 1)")
+}
+
+test "a hint can tell that a round is lost long before it's stuck" {
+  var app = App.new(Round.new(5, 1))
+  expect hint_after(edit app, "e{hint}") == "Hint: no win is left. Lost at E, with 1 press spent."
+  expect not screen_after(edit app, "").contains("No order can be reached")
+  expect hint_after(edit app, "s") == ""
+  expect screen_after(edit app, "\rta\rbl\rnd\r{give_up}")
+    .contains("Hinted: 1 order went unfilled. Lost at E, with 1 press spent.")
+}
+
+test "refused keys, arrows and the help leave a hint, and its row hides no message" {
+  (typed, message) = each(
+    ("r", "The R key is worn out."),
+    ("\r", "More than one item matches."),
+    ("\x1b[A", "The arrow keys died"),
+    ("?n{hint} ", "Tab opens LAUNDRY."),
+  )
+  var app = App.new(Round.new(3, 1))
+  shown = hint_after(edit app, "{nearly_lost}{hint}{each("", hint)}")
+  expect hint_after(edit app, typed) == shown and screen_after(edit app, "").contains(message)
+}
+
+test "any other key that the game accepts clears a hint" {
+  var app = App.new(Round.new(3, 1))
+  _ = screen_after(edit app, "{nearly_lost}{hint}{each("", hint)}")
+  expect hint_after(edit app, each("z", "\x7f", "\t", "\x1b", restart)) == ""
+}
+
+test "a hint that shows no keys doesn't tell when the right one is typed" {
+  var app = App.new(Round.new(3, 1))
+  expect hint_after(edit app, "{nearly_lost}{hint}n") == ""
+}
+
+// Asks twice for each order, and types the keys that are shown, one at a time.
+fn follow_hints(edit app: App) {
+  for _ in copy app.game.room.open_orders() {
+    name = hint_after(edit app, hint).trim_prefix("Hint: fetch the ").trim_suffix(" next.")
+    prefix = "Hint: {name}: "
+    var shown = hint_after(edit app, hint)
+    while shown != "" {
+      rest = shown.strip_prefix(prefix) else panic("{shown} isn't about the {name}")
+      script = shorthand(rest)
+      shown = hint_after(edit app, terminal_bytes(keys(script[..1])))
+      expect shorthand(shown.trim_prefix(prefix)) == script[1..]
+    }
+
+    expect app.notice == :fetched(name)
+  }
+
+  expect app.game.is_won()
+}
+
+fn shorthand(shown: Str) -> Text {
+  words = shown.replace("Enter", "!").replace("Tab", ">").replace("Esc", "^")
+  words.replace("←", "<").replace(" ", "")
+}
+
+test "hints in practice don't take back a level, and Ctrl-T does nothing in the comparison" {
+  var app = App.new(Round.new(1, 1))
+  won = screen_after(edit app, "s\tm\rpi\r\x1bed\rhe\rta\r")
+  expect screen_after(edit app, "\t{hint}") == won
+  expect not screen_after(edit app, "{restart}").contains("Hint")
+  follow_hints(edit app)
+
+  comparison = screen_after(edit app, "")
+  expect comparison.contains("Practice: All orders") and not comparison.contains("Hinted")
+  expect comparison.contains("next round (level 2)")
+}
+
+test "Ctrl-T does nothing in the help, or in a window that's too small" {
+  var app = App.new(Round.new(1, 1))
+  _ = type_into(edit app, hint, (79, 24))
+  expect not screen_after(edit app, "?{hint} ").contains("Hint")
+}
+
+test "following the hints wins from wherever a win is left" (number: u32, level: Level) {
+  set_time_limit(120s)
+  var app = App.new(Round.new(number, level)), rng = random.new(number)
+  solution = copy app.round.solution
+  strays = keys("abcdefghijklmnopqrstuvwxyz<>^")
+  pressed = solution[..rng.below(solution.size)] + rng.sample(strays, rng.below(4))
+  _ = screen_after(edit app, terminal_bytes(pressed))
+
+  var asker = copy app
+  if hint_after(edit asker, hint).contains("no win is left") {
+    history = copy app.game.history
+    :lost(losing) = asker.hint else panic("it has no losing key")
+    _ = screen_after(edit app, "{restart}{terminal_bytes(history[..losing.at])}")
+  }
+
+  follow_hints(edit app)
+}
+
+test "the help and the bottom row list Ctrl-T, and the help says what it costs" {
+  var app = App.new(Round.new(u32.max_value(), top_level))
+  expect screen_after(edit app, "{hint}{hint}").lines()[23].trim()
+    == "Enter fetch Tab open Esc back ^T hint ^R restart ^G give up ^Q quit ? help"
+  expect hint_after(edit app, "").ends_with(" Enter")
+  expect screen_after(edit app, "?").contains(each("Ctrl-T ", "doesn't go up a level."))
+}
