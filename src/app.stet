@@ -1,7 +1,7 @@
 // The state of the interface, and what the player can do to it. It knows nothing about the screen.
 import ./game { Game, Refusal }
 import ./hindsight { Hindsight, look_back }
-import ./hints { Hint }
+import ./hints { Hint, hint_stays_true }
 import ./keyboard { Key }
 import ./round { Level, Round, top_level }
 
@@ -53,14 +53,34 @@ pub type App {
     if (old self).has_shown_solution() { @has_shown_solution() and @next_level == old @next_level }
   }
 
+  // Asking for a hint marks the round, and nothing else does. The mark lasts until the next round.
+  claim if @hint is not none { @is_hinted }
+  claim every method except [ask_for_hint, next_round] { @is_hinted == old @is_hinted }
+
+  // What a hint or the comparison says is true of the game as it stands.
+  claim if @hint is some(shown) { shown.is_true_of(@round.start, @game) }
+  claim match @hindsight {
+    some(seen) =>
+      @screen is :report and not @game.state().is_won() and seen.is_true_of(@round.start, @game)
+    none => @screen is not :report or @game.state().is_won()
+  }
+
+  // The help and the arrows leave a hint as it is.
+  claim every method except [press, ask_for_hint, restart, next_round] { @hint == old @hint }
+
 spec fn App.has_shown_solution(self) -> Bool { @is_practice or @screen is :report }
 
 spec fn App.is_at_start(self) -> Bool {
-  identical(@game, @round.start) and @screen is :board and @notice is none
+  identical(@game, @round.start)
+    and @screen is :board
+    and @notice is none
+    and @hint is none
+    and not @shows_from_there
 }
 
 pub fn App.new(take round: Round) -> App {
   claim identical(result.round, round) and result.is_at_start() and not result.is_practice
+  claim not result.is_hinted
 
   App { game: round.start, next_level: round.level, round }
 }
@@ -90,6 +110,16 @@ pub fn App.press(edit self, key: Key) {
     none => key is not :fetch and before.accepts(key)
   }
 
+  // A refused key leaves the hint. One that's accepted clears it, unless it's the next that's
+  // shown.
+  claim if not before.accepts(key) {
+    @hint == old @hint
+  } else if old @hint is some(:keys(shown)) and shown.keys.first() == key and key is not :fetch {
+    @hint is some(:keys(rest)) and rest.order == shown.order and rest.keys == shown.keys[1..]
+  } else {
+    @hint is none
+  }
+
   // The round ends when the last order is filled, and not before.
   claim @screen
     == if before.accepts(key) and @game.state().is_won() { :report } else { old @screen }
@@ -101,7 +131,11 @@ pub fn App.press(edit self, key: Key) {
   }
 
   @notice = if key is :fetch and order is some(name) { :fetched(name) } else { none }
-  @hint = @hint?.after(key)
+  if @hint is some(shown) {
+    proof hint_stays_true(shown, @round.start, before, key, @game)
+    @hint = shown.after(key)
+  }
+
   if @game.is_won() {
     if not @is_practice and not @is_hinted { @next_level = min(@round.level + 1, top_level) }
     @screen = :report
@@ -110,6 +144,14 @@ pub fn App.press(edit self, key: Key) {
 
 pub fn App.ask_for_hint(edit self) {
   proved require @screen is :board
+  claim @is_hinted and @screen is :board and @notice == old @notice
+
+  // Keys are shown only at the second asking, and are for the order that the first one named.
+  claim match old @hint {
+    none => @hint is some(:order(_) | :lost(_))
+    some(:order(fetch)) => @hint == :keys(fetch)
+    some(_) => @hint == old @hint
+  }
 
   @hint = if @hint is some(shown) { shown.in_full() } else { Hint.new(@round, @game) }
   @is_hinted = true
@@ -162,7 +204,7 @@ pub fn App.next_round(edit self) {
   proved require @screen is :report
   claim never panics
   claim @is_at_start() and @round.number == (old @round.number + 1) % (1 << 32)
-  claim @round.level == old @next_level and not @is_practice
+  claim @round.level == old @next_level and not @is_practice and not @is_hinted
 
   self = App.new(Round.new(@round.number +% 1, @next_level))
 }

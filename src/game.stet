@@ -1,5 +1,5 @@
 // One attempt at a round: what each key does to the search, the shelves and the keyboard.
-import ./keyboard { Key, Keyboard, Letter, count_presses }
+import ./keyboard { AnyKeys, Key, Keyboard, Letter, count_presses }
 import ./rules { State }
 import ./stockroom { Item, Listing, Stockroom }
 
@@ -78,6 +78,26 @@ pub spec fn Game.accepts(self, key: Key) -> Bool {
 // Whether this is the game that `start` becomes when the keys in the history are pressed.
 pub spec fn Game.follows_from(self, start: Game) -> Bool {
   @first_keyboard == start.keyboard and start.state().after_all(@history) == @state()
+}
+
+// Whether the game would take all of these keys, and then have nothing on order.
+pub spec fn Game.wins_with(self, keys: [Key]) -> Bool {
+  @state().is_won_by(keys) and @keyboard.lasts_for(keys)
+}
+
+// Whether the game would take these keys, and some others would then win it.
+pub spec fn Game.can_win_after(self, keys: [Key]) -> Bool {
+  any rest: AnyKeys { @wins_with(keys + rest.keys) }
+}
+
+// Names the keys that would win.
+pub proof fn wins_by(game: Game, keys: [Key], rest: AnyKeys) {
+  require game.wins_with(keys + rest.keys)
+  claim game.can_win_after(keys)
+}
+
+pub spec fn Game.is_win_left(self) -> Bool {
+  any typed: AnyKeys { @wins_with(typed.keys) }
 }
 
 pub fn Game.press(edit self, key: Key) {

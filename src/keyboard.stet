@@ -12,6 +12,9 @@ pub type Key =
   | open   // Opens the one department that matches the search.
   | back   // Returns to the whole stockroom, with an empty search.
 
+// For claims about every sequence of keys. A List would have a limit on its size.
+pub spec data AnyKeys { keys: [Key] }
+
 // What a sequence of keys costs, whether it's the player's or the known solution's.
 pub fn count_presses(keys: [Key]) -> Size { keys.count(key => key is :letter(_)) }
 
@@ -72,12 +75,20 @@ pub fn Keyboard.can_type(self, keys: [Key]) -> Bool {
   })
 }
 
+pub spec fn uses_of(letter: Letter, letters: [u8]) -> Int { letters.count(byte => byte == letter) }
+
 // The most worn keyboard that can type a word of lower-case letters, if any can.
 pub fn Keyboard.just_for(word: [u8]) -> Keyboard? {
   require word.all(byte => byte is 'a'..='z')
+  claim match result {
+    some(needed) => every letter: Letter { needed.left(letter) == uses_of(letter, word) }
+    none => any letter: Letter { uses_of(letter, word) > max_presses }
+  }
 
   var needed = Keyboard.new(0)
-  for byte in word {
+  for at, byte in word {
+    invariant every letter: Letter { needed.left(letter) == uses_of(letter, word[..at]) }
+
     letter = Letter(byte)
     needed.set(letter, try Presses.of(needed.left(letter) + 1))
   }
@@ -86,11 +97,14 @@ pub fn Keyboard.just_for(word: [u8]) -> Keyboard? {
 }
 
 pub fn Keyboard.covers(self, needed: Keyboard) -> Bool {
+  claim result == every letter: Letter { needed.left(letter) <= @left(letter) }
+
   every at, presses in needed.presses { presses <= @presses[at] }
 }
 
 pub fn Keyboard.less(self, spent: Keyboard) -> Keyboard {
   proved require @covers(spent)
+  claim every letter: Letter { result.left(letter) == @left(letter) - spent.left(letter) }
 
   var rest = self
   for at, presses in spent.presses { rest.presses[at] -= presses }

@@ -3,8 +3,8 @@
 // Each `ways_` function claims that its ways work, and that whatever search a player could use in
 // their place, one of them needs no more of any letter.
 import ./game { Game }
-import ./keyboard { Key, Letter, is_word, presses_of, spell, spelling }
-import ./rules { State, in_two_parts }
+import ./keyboard { AnyKeys, Key, Letter, is_word, presses_of, spell, spelling, uses_of }
+import ./rules { State, in_two_parts, with_fetched }
 import ./stockroom { Listing, Name, Stockroom }
 
 part proofs/routes, proofs/stuck
@@ -41,6 +41,25 @@ fn shortest_fragments(name: [u8], isolates: fn([u8]) -> Bool) -> List<List<u8>> 
   fragments
 }
 
+// The search may already be longer than it has to be, and then there's no need to erase so much.
+fn fragments_to_try(name: Name, search: [u8], isolates: fn([u8]) -> Bool) -> List<List<u8>> {
+  claim every fragment in result {
+    isolates(fragment) and name.bytes.contains(fragment) and is_word(fragment)
+  }
+
+  claim every wanted: List<u8> {
+    if name.bytes.contains(wanted) and isolates(wanted) { has_prefix(result, wanted) }
+  }
+
+  shortest = shortest_fragments(name, isolates)
+  prove every wanted: List<u8> {
+    if name.bytes.contains(wanted) and isolates(wanted) { has_prefix(shortest, wanted) }
+  }
+
+  starts = List.filled_by(search.size, last => copy search[..=last])
+  shortest + starts.filter(part => name.bytes.contains(part) and isolates(part))
+}
+
 // The keys that turn one search into another, keeping the letters that are already right.
 fn retype(search: [u8], wanted: [u8]) -> List<Key> {
   proved require is_word(wanted)
@@ -74,14 +93,7 @@ fn ways_to_isolate(
     }
   }
 
-  // The search may already be longer than it has to be, and then there's no need to erase so much.
-  var fragments = shortest_fragments(name, isolates)
-  for end in 1..=search.size {
-    if name.bytes.contains(search[..end]) and isolates(search[..end]) {
-      fragments.push_unique(search[..end])
-    }
-  }
-
+  fragments = fragments_to_try(name, search, isolates)
   ways = fragments.map(fragment => retype(search, fragment) + [last])
   prove every wanted: List<u8> {
     if name.bytes.contains(wanted) and isolates(wanted) {
@@ -97,7 +109,7 @@ fn ways_to_isolate(
 fn ways_to_fetch(room: Stockroom, listing: Listing, search: [u8], order: Size) -> List<List<Key>> {
   proved require room.is_on_order(order)
   spec state = State { room, listing, search }
-  claim every keys in result { state.is_route(keys, order) }
+  claim every keys in result { state.after_all(keys) == filled(room, listing, order) }
   claim every wanted: List<u8> {
     if State { room, listing, search: wanted }.is_sole_match(order) {
       has_way_within(result, new_letters(search, wanted))
@@ -106,7 +118,7 @@ fn ways_to_fetch(room: Stockroom, listing: Listing, search: [u8], order: Size) -
 
   prove every fragment: List<u8> {
     if is_word(fragment) and State { room, listing, search: fragment }.is_sole_match(order) {
-      state.is_route(retyping(search, fragment) + [Key.fetch], order)
+      state.after_all(retyping(search, fragment) + [Key.fetch]) == filled(room, listing, order)
     }
   } by {
     retyping_works(state, fragment, :fetch)
@@ -144,7 +156,8 @@ fn ways_to_open(game: Game, department: Name) -> List<List<Key>> {
 
 fn ways_by_going_back(game: Game, order: Size) -> List<List<Key>> {
   proved require game.room.is_on_order(order)
-  claim every keys in result { game.state().is_route(keys, order) }
+  spec end = filled(game.room, :everything, order)
+  claim every keys in result { game.state().after_all(keys) == end }
   claim every wanted: List<u8> {
     if State { room: game.room, search: wanted }.is_sole_match(order) {
       has_way_within(result, wanted)
@@ -152,7 +165,7 @@ fn ways_by_going_back(game: Game, order: Size) -> List<List<Key>> {
   }
 
   fetches = ways_to_fetch(game.room, :everything, "", order)
-  prove every fetch in fetches { game.state().is_route([Key.back] + fetch, order) } by {
+  prove every fetch in fetches { game.state().after_all([Key.back] + fetch) == end } by {
     in_two_parts(game.state(), [Key.back], fetch)
   }
 
@@ -161,7 +174,8 @@ fn ways_by_going_back(game: Game, order: Size) -> List<List<Key>> {
 
 fn ways_by_department(game: Game, order: Size) -> List<List<Key>> {
   proved require game.room.is_on_order(order)
-  claim every keys in result { game.state().is_route(keys, order) }
+  spec end = filled(game.room, :department(game.room.items[order].department), order)
+  claim every keys in result { game.state().after_all(keys) == end }
   claim every opener: List<u8> {
     every wanted: List<u8> {
       shelf = game.room.items[order].department
@@ -176,7 +190,7 @@ fn ways_by_department(game: Game, order: Size) -> List<List<Key>> {
   openings = ways_to_open(game, department)
   fetches = ways_to_fetch(game.room, :department(department), "", order)
   prove every opening in openings {
-    every fetch in fetches { game.state().is_route(opening + fetch, order) }
+    every fetch in fetches { game.state().after_all(opening + fetch) == end }
   } by {
     in_two_parts(game.state(), opening, fetch)
   }
@@ -186,8 +200,59 @@ fn ways_by_department(game: Game, order: Size) -> List<List<Key>> {
   ways
 }
 
-// The routes to the item at this position that the keyboard can still type. They search the list
-// that's open, or go back to the whole stockroom, or open the item's department.
+// They search the list that's open, or go back to the whole stockroom, or open the item's
+// department.
+fn ways_to(game: Game, order: Size) -> List<List<Key>> {
+  proved require game.room.is_on_order(order)
+  claim every keys in result { game.state().is_route(keys, order) }
+  claim every typed: AnyKeys {
+    if leads_to(game.state(), typed.keys, order) { has_way_like(game.state(), result, typed.keys) }
+  }
+
+  shelf = Listing.department(game.room.items[order].department)
+  here = ways_to_fetch(game.room, game.listing, game.search, order)
+  back: List<List<Key>> = if game.listing is :everything {
+    []
+  } else {
+    ways_by_going_back(game, order)
+  }
+
+  opened: List<List<Key>> = if game.listing == shelf { [] } else { ways_by_department(game, order) }
+  prove every typed: AnyKeys {
+    if leads_to(game.state(), typed.keys, order) {
+      has_way_like(game.state(), here, typed.keys)
+        or has_way_like(game.state(), back, typed.keys)
+        or has_way_like(game.state(), opened, typed.keys)
+    }
+  } by {
+    where_keys_lead(game.state(), typed.keys)
+    if game.state().after_all(typed.keys) is some(end) {
+      prove game.state().after_all(typed.keys + [Key.fetch])
+        == filled(game.room, end.listing, order)
+      if end.listing == game.listing {
+        prove has_way_within(here, letters_needed(game.state(), typed.keys))
+        prove has_way_like(game.state(), here, typed.keys)
+      } else if end.listing is :everything {
+        prove has_way_within(back, letters_needed(game.state(), typed.keys))
+        prove has_way_like(game.state(), back, typed.keys)
+      } else {
+        prove end.listing == shelf
+        prove has_way_within(opened, letters_needed(game.state(), typed.keys))
+        prove has_way_like(game.state(), opened, typed.keys)
+      }
+    }
+  }
+
+  here + back + opened
+}
+
+// Whether a route does just what these keys do, with no more of any letter.
+pub spec fn can_replace(start: State, route: [Key], keys: [Key]) -> Bool {
+  start.after_all(route) == start.after_all(keys)
+    and every letter: Letter { presses_of(letter, route) <= presses_of(letter, keys) }
+}
+
+// The routes to the item at this position that the keyboard can still type.
 pub fn routes_to(game: Game, order: Size) -> List<List<Key>> {
   proved require game.room.is_on_order(order)
   claim never panics
@@ -197,33 +262,24 @@ pub fn routes_to(game: Game, order: Size) -> List<List<Key>> {
     game.state().is_route(route, order) and game.keyboard.lasts_for(route)
   }
 
-  // There's one whenever any keys at all would make that order the sole match.
-  claim every keys: List<Key> {
-    if leads_to(game.state(), keys, order) and game.keyboard.lasts_for(keys) {
-      not result.is_empty()
+  // There's one whenever any keys at all would make that order the sole match. It leaves the same
+  // list open as they do, and needs no more of any letter.
+  claim every typed: AnyKeys {
+    if leads_to(game.state(), typed.keys, order) and game.keyboard.lasts_for(typed.keys) {
+      any route in result { can_replace(game.state(), route, typed.keys + [Key.fetch]) }
     }
   }
 
-  var routes = ways_to_fetch(game.room, game.listing, game.search, order)
-  if game.listing is not :everything { routes += ways_by_going_back(game, order) }
-  if game.listing != :department(game.room.items[order].department) {
-    routes += ways_by_department(game, order)
-  }
-
-  prove every keys: List<Key> {
-    if leads_to(game.state(), keys, order) {
-      has_way_within(routes, letters_needed(game.state(), keys))
-    }
-  } by {
-    where_keys_lead(game.state(), keys)
-  }
-
-  prove every keys: List<Key> {
-    if leads_to(game.state(), keys, order) and game.keyboard.lasts_for(keys) {
-      any route in routes { game.keyboard.lasts_for(route) }
+  var routes = ways_to(game, order)
+  prove every typed: AnyKeys {
+    if leads_to(game.state(), typed.keys, order) and game.keyboard.lasts_for(typed.keys) {
+      any route in routes {
+        game.keyboard.lasts_for(route)
+          and can_replace(game.state(), route, typed.keys + [Key.fetch])
+      }
     }
   } by {
-    keys_have_letters_needed(game.state(), keys)
+    keys_have_letters_needed(game.state(), typed.keys)
   }
 
   routes.retain(route => game.keyboard.can_type(route))
@@ -235,6 +291,10 @@ pub fn follow(edit game: Game, route: [Key]) {
   proved require game.state().after_all(route) is not none and game.keyboard.lasts_for(route)
   claim never panics
   claim (old game).state().after_all(route) == game.state()
+  claim every letter: Letter {
+    game.keyboard.left(letter) == (old game.keyboard).left(letter) - presses_of(letter, route)
+  }
+
   claim every first: Game {
     if (old game).follows_from(first) { game.follows_from(first) }
   } by {
@@ -245,7 +305,7 @@ pub fn follow(edit game: Game, route: [Key]) {
 }
 
 // Whether the game would take all of these keys, and something would leave its shelf.
-spec fn fills_an_order(game: Game, keys: [Key]) -> Bool {
+pub spec fn fills_an_order(game: Game, keys: [Key]) -> Bool {
   game.keyboard.lasts_for(keys)
     and game.state().after_all(keys) is some(end)
     and end.room != game.room
@@ -257,10 +317,10 @@ pub fn is_stuck(game: Game) -> Bool {
   claim terminates
 
   // No keys at all fill an order in a game that's stuck, however many are pressed.
-  claim every keys: List<Key> {
-    if fills_an_order(game, keys) { not result }
+  claim every typed: AnyKeys {
+    if fills_an_order(game, typed.keys) { not result }
   } by {
-    first_fetch(game, keys)
+    first_fetch(game, typed.keys)
   }
 
   // A game that no keys can fill an order in is always stuck, unless it's won.

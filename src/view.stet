@@ -94,6 +94,8 @@ fn play(edit app: App) {
   ui.intercept_keys(event => {
     if event is :key(:up | :down | :left | :right, _) {
       app.press_arrow()
+    } else if event is :key(:char('t'), :ctrl) {
+      app.ask_for_hint()
     } else {
       app.press(game_key(event) else return false)
     }
@@ -101,7 +103,6 @@ fn play(edit app: App) {
     true
   })
 
-  if ui.is_pressed(:char('t'), mods: :ctrl) { app.ask_for_hint() }
   if ui.is_pressed(:char('r'), mods: :ctrl) { app.restart() }
   if ui.is_pressed(:char('g'), mods: :ctrl) { app.end_round() }
   if ui.is_pressed(:char('?')) { app.open_help() }

@@ -1,27 +1,61 @@
 // Finds keys that win from where a game stands, if there are any.
-import ./game { Game }
-import ./keyboard { Key }
+import ./game { Game, wins_by }
+import ./keyboard { AnyKeys, Key, Letter, presses_of }
 import ./needs { has_enough_presses }
-import ./routes { follow, routes_to }
+import ./routes { can_replace, first_fetch, follow, leads_to, routes_to }
+import ./rules { State, in_two_parts }
+
+part proofs/wins
 
 // The position of an item that's on order, and the keys that fetch it, with their Enter.
 pub data Fetch { order: Size, keys: List<Key> }
 
+// Whether these fetches, in turn, each fill their own order, and leave nothing on order.
+pub spec fn fill_every_order(start: State, way: [Fetch]) -> Bool {
+  first = way.first() else return start.is_won()
+  start.room.is_on_order(first.order)
+    and start.is_route(first.keys, first.order)
+    and start.after_all(first.keys) is some(next)
+    and fill_every_order(next, way[1..])
+}
+
+pub spec fn all_keys(way: [Fetch]) -> [Key] {
+  first = way.first() else return []
+  first.keys + all_keys(way[1..])
+}
+
+pub spec fn is_way_to_win(game: Game, way: [Fetch]) -> Bool {
+  fill_every_order(game.state(), way) and game.wins_with(all_keys(way))
+}
+
 // Each fetch has the fewest keys of any that would still leave a win. So the rest of an answer is
 // also the answer for the game that its first fetch leads to.
 pub fn way_to_win(game: Game) -> List<Fetch>? {
+  claim if result is some(way) { is_way_to_win(game, way) }
+  claim if result is none { not game.is_win_left() }
+
   if game.is_won() { return List<Fetch>() }
 
   // If the presses aren't enough by themselves, only the letters in the search can help.
   needs_search = not has_enough_presses(game)
   if needs_search and game.search.is_empty() { return none }
 
-  for fetch in next_fetches(game) {
-    if needs_search and drops_search(fetch.keys, game.search) { continue }
+  fetches = next_fetches(game)
+  for tried, fetch in fetches {
+    invariant every earlier in fetches[..tried] { not game.can_win_after(earlier.keys) }
+
+    if needs_search and drops_search(fetch.keys, game.search) {
+      proof search_is_no_help(game, fetch.keys)
+      continue
+    }
 
     var next = copy game
     follow(edit next, fetch.keys)
-    if way_to_win(next) is some(rest) { return [fetch] + rest }
+    proof wins_carry_over(game, fetch.keys, next)
+    if way_to_win(next) is some(rest) {
+      proof way_grows(game, fetch, next, rest)
+      return [fetch] + rest
+    }
   }
 
   none
@@ -29,12 +63,43 @@ pub fn way_to_win(game: Game) -> List<Fetch>? {
 
 // Those with the fewest keys come first.
 fn next_fetches(game: Game) -> List<Fetch> {
+  claim every fetch in result { is_possible(game, fetch) }
+
+  // A game that can be won can still be won after one of these.
+  claim if game.is_win_left() and not game.state().is_won() {
+    any fetch in result { game.can_win_after(fetch.keys) }
+  }
+
   orders = game.room.open_orders()
   fetches = orders.flat_map(order => routes_to(game, order).map(keys => Fetch { order, keys }))
+  prove every order in orders {
+    every route in routes_to(game, order) { fetches.has(Fetch { order, keys: route }) }
+  }
+
+  prove every typed: AnyKeys {
+    if game.wins_with(typed.keys) and not game.state().is_won() {
+      any fetch in fetches { game.can_win_after(fetch.keys) }
+    }
+  } by {
+    first_fetch(game, typed.keys)
+    size = typed.keys.find_where(key => key is :fetch) else typed.keys.size
+    if orders.first_where(order => leads_to(game.state(), typed.keys[..size], order))
+        is some(order) {
+      if routes_to(game, order).first_where(
+        route => can_replace(game.state(), route, typed.keys[..size] + [Key.fetch])
+      ) is some(route) {
+        route_keeps_win(game, typed.keys, size, route)
+        prove fetches.has(Fetch { order, keys: route })
+      }
+    }
+  }
+
   fetches.sorted_by(fetch => fetch.keys.size)
 }
 
 fn drops_search(keys: [Key], search: [u8]) -> Bool {
+  claim if result { is_dropping(keys, search) }
+
   keys.first() == :back
     or keys.size >= search.size and keys[..search.size].all(key => key is :erase)
 }

@@ -13,6 +13,13 @@ spec fn shared_size(search: [u8], wanted: [u8]) -> Int {
   range_list(0, size).find_where(at => search[at] != wanted[at]) else size
 }
 
+// Where a game stands once this order has been fetched from this list.
+spec fn filled(room: Stockroom, listing: Listing, order: Int) -> State {
+  require 0 <= order < room.items.size
+
+  State { room: with_fetched(room, order), listing }
+}
+
 spec fn erasing(letters: [u8]) -> [Key] { letters.map(_ => Key.erase) }
 
 spec fn retyping(search: [u8], wanted: [u8]) -> [Key] {

@@ -9,8 +9,6 @@ spec fn new_letters(search: [u8], wanted: [u8]) -> [u8] {
   wanted[shared_size(search, wanted)..]
 }
 
-spec fn uses_of(letter: Letter, letters: [u8]) -> Int { letters.count(byte => byte == letter) }
-
 spec fn is_within(keys: [Key], letters: [u8]) -> Bool {
   every letter: Letter { presses_of(letter, keys) <= uses_of(letter, letters) }
 }
@@ -30,7 +28,7 @@ spec fn opens(room: Stockroom, search: [u8], department: Text) -> Bool {
 }
 
 // Whether these keys make an order the sole match, without fetching anything on the way.
-spec fn leads_to(start: State, keys: [Key], order: Int) -> Bool {
+pub spec fn leads_to(start: State, keys: [Key], order: Int) -> Bool {
   not keys.has(:fetch) and start.after_all(keys) is some(end) and end.is_sole_match(order)
 }
 
@@ -50,6 +48,14 @@ spec fn letters_needed(start: State, keys: [Key]) -> [u8] {
   if end.listing == start.listing { return new_letters(start.search, end.search) }
   if end.listing is :everything { return end.search }
   new_letters(start.search, last_opener(start, keys)) + end.search
+}
+
+// Whether one of the ways ends as these keys and Enter would, with just the letters that they need.
+spec fn has_way_like(start: State, ways: [List<Key>], keys: [Key]) -> Bool {
+  any way in ways {
+    is_within(way, letters_needed(start, keys))
+      and start.after_all(way) == start.after_all(keys + [Key.fetch])
+  }
 }
 
 proof fn spelling_costs(word: [u8], letter: Letter) {
@@ -155,7 +161,7 @@ proof fn keys_have_letters_needed(start: State, keys: [Key]) {
 }
 
 // Keys that fill an order lead to one before their first fetch.
-proof fn first_fetch(game: Game, keys: [Key]) {
+pub proof fn first_fetch(game: Game, keys: [Key]) {
   require fills_an_order(game, keys)
 
   spec size = keys.find_where(key => key is :fetch) else keys.size

@@ -1,0 +1,91 @@
+// Why the search for a win may try just the routes, and skip the ones that it does.
+part of wins
+
+spec fn is_possible(game: Game, fetch: Fetch) -> Bool {
+  game.room.is_on_order(fetch.order)
+    and game.state().is_route(fetch.keys, fetch.order)
+    and game.keyboard.lasts_for(fetch.keys)
+}
+
+spec fn is_dropping(keys: [Key], search: [u8]) -> Bool {
+  keys.first() == :back
+    or keys.size >= search.size and every key in keys[..search.size] { key is :erase }
+}
+
+// Whether `next` is where these keys lead, with the presses that they leave.
+pub spec fn is_after(game: Game, keys: [Key], next: Game) -> Bool {
+  game.state().after_all(keys) == next.state() and every letter: Letter {
+    next.keyboard.left(letter) == game.keyboard.left(letter) - presses_of(letter, keys)
+  }
+}
+
+pub proof fn wins_carry_over(game: Game, keys: [Key], next: Game) {
+  require is_after(game, keys, next)
+  claim every rest: AnyKeys {
+    game.wins_with(keys + rest.keys) == next.wins_with(rest.keys)
+  } by {
+    in_two_parts(game.state(), keys, rest.keys)
+  }
+
+  claim game.can_win_after(keys) == next.is_win_left()
+}
+
+proof fn way_grows(game: Game, fetch: Fetch, next: Game, rest: [Fetch]) {
+  require is_possible(game, fetch), is_after(game, fetch.keys, next), is_way_to_win(next, rest)
+  claim is_way_to_win(game, [fetch] + rest)
+
+  prove ([fetch] + rest)[1..] == rest
+  prove all_keys([fetch] + rest) == fetch.keys + all_keys(rest)
+
+  in_two_parts(game.state(), fetch.keys, all_keys(rest))
+}
+
+// A route can take the place of a win's first fetch, which has `size` keys before its Enter.
+proof fn route_keeps_win(game: Game, keys: [Key], size: Int, route: [Key]) {
+  require game.wins_with(keys), 0 <= size < keys.size, keys[size] is :fetch
+  require can_replace(game.state(), route, keys[..size] + [Key.fetch])
+  claim game.can_win_after(route)
+
+  rest = keys[size + 1..]
+  prove keys == keys[..size] + [Key.fetch] + rest
+  in_two_parts(game.state(), keys[..size] + [Key.fetch], rest)
+  in_two_parts(game.state(), route, rest)
+  wins_by(game, route, AnyKeys { keys: rest })
+}
+
+proof fn erasing_all(start: State, keys: [Key]) {
+  require every key in keys { key is :erase }
+  claim start.after_all(keys)
+    == State { ..start, search: start.search[..max(start.search.size - keys.size, 0)] }
+
+  if not keys.is_empty() { erasing_all(start, keys[..keys.size - 1]) }
+}
+
+// Keys that begin by dropping the search do the same whether it's there or not.
+proof fn search_is_no_help(game: Game, keys: [Key]) {
+  require is_dropping(keys, game.search)
+
+  spec cleared = State { room: game.room, listing: game.listing }
+
+  require every typed: AnyKeys {
+    not (cleared.is_won_by(typed.keys) and game.keyboard.lasts_for(typed.keys))
+  }
+
+  claim not game.can_win_after(keys)
+
+  size = if keys.first() == :back { 1 } else { game.search.size }
+  if keys.first() == :back {
+    prove keys[..size] == [Key.back]
+  } else {
+    erasing_all(game.state(), keys[..size])
+    erasing_all(cleared, keys[..size])
+  }
+
+  prove game.state().after_all(keys[..size]) == cleared.after_all(keys[..size])
+  prove every rest: AnyKeys { not game.wins_with(keys + rest.keys) } by {
+    prove keys + rest.keys == keys[..size] + (keys[size..] + rest.keys)
+    in_two_parts(game.state(), keys[..size], keys[size..] + rest.keys)
+    in_two_parts(cleared, keys[..size], keys[size..] + rest.keys)
+    prove not (cleared.is_won_by(keys + rest.keys) and game.keyboard.lasts_for(keys + rest.keys))
+  }
+}
