@@ -41,6 +41,7 @@ pub spec fn Hindsight.is_true_of(self, start: Game, game: Game) -> Bool {
 
 pub fn look_back(round: Round, game: Game) -> Hindsight {
   proved require game.follows_from(round.start)
+  claim never panics except ["deep recursion"]
   claim result.is_true_of(round.start, game)
 
   if way_to_win(game) is some(way) { return Hindsight { losing_key: none, way } }

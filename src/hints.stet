@@ -27,6 +27,7 @@ pub spec fn Hint.is_true_of(self, start: Game, game: Game) -> Bool {
 
 pub fn Hint.new(round: Round, game: Game) -> Hint {
   proved require game.follows_from(round.start), not game.state().is_won()
+  claim never panics except ["deep recursion"]
   claim result.is_true_of(round.start, game) and result is not :keys(_)
 
   seen = look_back(round, game)
