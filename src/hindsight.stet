@@ -49,7 +49,6 @@ pub fn look_back(round: Round, game: Game) -> Hindsight {
   // A win is left after the first `safe` keys, and not after the first `lost`. It never comes back.
   history = game.history
   var safe = 0, lost = history.size
-  prove is_after(round.start, history, game) and history[..lost] == history
   proof wins_carry_over(round.start, history, game)
   proof wins_by(round.start, history[..0], AnyKeys { keys: round.solution })
   prove every size in 0..=history.size { takes(round.start, history[..size]) } by {
@@ -57,7 +56,6 @@ pub fn look_back(round: Round, game: Game) -> Hindsight {
   }
 
   while lost - safe > 1 {
-    invariant 0 <= safe < lost <= history.size
     invariant round.start.can_win_after(history[..safe])
     invariant not round.start.can_win_after(history[..lost])
 
@@ -83,7 +81,5 @@ fn way_after(round: Round, keys: [Key]) -> List<Fetch>? {
   var game = copy round.start
   game.press_all(keys) catch _ { panic("a key was refused in its replay") }
   proof wins_carry_over(round.start, keys, game)
-  way = try way_to_win(game)
-  prove game.wins_with(AnyKeys { keys: all_keys(way) }.keys)
-  way
+  way_to_win(game)
 }

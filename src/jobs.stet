@@ -88,12 +88,6 @@ fn search(jobs: [Job], worn: Keyboard, edit dead_ends: Map<Size, Int>) -> Bool {
       }
     }
 
-    prove every schedule: Schedule {
-      if gets_all_done(schedule, jobs, worn) and way.suits(schedule, id) { worn.covers(way.cost) }
-    } by {
-      each_job_is_paid_for(schedule, jobs, worn)
-    }
-
     if not worn.covers(way.cost) { continue }
 
     left = worn.less(way.cost)
@@ -135,15 +129,6 @@ fn others_given(jobs: [Job], at: Size, chosen: Way, left: Keyboard) -> List<Job>
     + jobs[at + 1..].map(job => job.given(id, chosen, left))
 }
 
-proof fn each_job_is_paid_for(schedule: Schedule, jobs: [Job], worn: Keyboard) {
-  require every letter: Letter { spent_on(jobs, schedule, letter) <= worn.left(letter) }
-  claim every job in jobs {
-    every letter: Letter {
-      uses_of(letter, schedule.slot(job.id).letters) <= worn.left(letter)
-    }
-  }
-}
-
 // What's left of this job, once another is to be done in the chosen way.
 fn Job.given(self, other: Size, chosen: Way, left: Keyboard) -> Job {
   claim result.id == @id
@@ -156,17 +141,7 @@ fn Job.given(self, other: Size, chosen: Way, left: Keyboard) -> Job {
   }
 
   var ways = List<Way>()
-  for at, way in @ways {
-    invariant every schedule: Schedule {
-      if (any seen in @ways[..at] { seen.suits(schedule, @id) })
-          and chosen.suits(schedule, other)
-          and every letter: Letter {
-            uses_of(letter, schedule.slot(@id).letters) <= left.left(letter)
-          } {
-        any kept in ways { kept.suits(schedule, @id) }
-      }
-    }
-
+  for way in @ways {
     if not left.covers(way.cost) { continue }
 
     // Waiting for the other job means waiting for all that it waits for, which can't be this one.

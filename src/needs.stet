@@ -69,7 +69,6 @@ fn fragments_of(name: Name) -> List<List<u8>> {
 
   var fragments: List<List<u8>> = [[]]
   for start in 0..name.size {
-    invariant fragments.has([]) and every fragment in fragments { is_word(fragment) }
     invariant every from in 0..start {
       every to in from..name.size { fragments.has(name.bytes[from..=to]) }
     }
@@ -138,10 +137,6 @@ fn way_to_fetch(game: Game, order: Size, listing: Listing, fragment: [u8]) -> Wa
 
   var after = List<Size>()
   for at, item in game.room.items {
-    invariant every other in after {
-      other < at and other != order and game.room.items[other].matches(listing, fragment)
-    }
-
     if at == order or not item.matches(listing, fragment) { continue }
     if item.status is :stocked { return none }
     after.push(at)

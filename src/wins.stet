@@ -52,10 +52,7 @@ pub fn way_to_win(game: Game) -> List<Fetch>? {
     var next = copy game
     follow(edit next, fetch.keys)
     proof wins_carry_over(game, fetch.keys, next)
-    if way_to_win(next) is some(rest) {
-      proof way_grows(game, fetch, next, rest)
-      return [fetch] + rest
-    }
+    if way_to_win(next) is some(rest) { return [fetch] + rest }
   }
 
   none

@@ -18,6 +18,7 @@ proof fn loss_is_final(start: Game, keys: [Key], at: Int) {
   require 0 <= at < keys.size
   require start.can_win_after(keys[..at]), not start.can_win_after(keys[..at + 1])
   claim every size in 0..=keys.size { start.can_win_after(keys[..size]) == (size <= at) } by {
+    // A win was left before any earlier key, and one after a later key would have been left here.
     if size <= at {
       win_was_left(start, keys, size, at)
     } else {

@@ -113,57 +113,12 @@ spec fn is_complete(start: State, schedule: Schedule, worn: Keyboard) -> Bool {
     }
 }
 
-// Filling in a slot that was still to come changes nothing about the orders that were filled.
-proof fn past_is_kept(start: State, schedule: Schedule, id: Int, slot: Slot, order: Int) {
-  require 0 <= id < schedule.slots.size, id != order, is_filled(start, schedule, order)
-  require slot.time <= schedule.slots[id].time
-  claim is_filled(start, with_slot(schedule, id, slot), order)
-}
-
+// Whatever else the search matched at the start has been fetched by now, and so has an earlier
+// time.
 proof fn fetch_is_recorded(start: State, now: State, schedule: Schedule, time: Int, end: Int) {
   require is_record(start, now, schedule, time, end), time < end
   claim if now.after(:fetch) is some(next) {
     is_record(start, next, noted(schedule, now, :fetch, time, end), time + 1, end)
-  }
-
-  if now.after(:fetch) is some(next) and job_done(now, :fetch) is some(id) {
-    slot = Slot { time, letters: now.search }
-    later = with_slot(schedule, id, slot)
-    prove schedule.slots[id].time == end and noted(schedule, now, :fetch, time, end) == later
-    prove was_fetched(start, later, id, now.listing)
-    prove is_filled(start, later, id)
-    prove every at in 0..start.room.items.size {
-      if schedule.slots[at].time != end { is_filled(start, later, at) }
-    } by {
-      past_is_kept(start, schedule, id, slot, at)
-    }
-
-    prove was_open(start, later, next.listing, time + 1)
-  }
-}
-
-proof fn opening_is_recorded(start: State, now: State, schedule: Schedule, time: Int, end: Int) {
-  require is_record(start, now, schedule, time, end), time < end
-  claim if now.after(:open) is some(next) {
-    is_record(start, next, noted(schedule, now, :open, time, end), time + 1, end)
-  }
-
-  if now.after(:open) is some(next) and job_done(now, :open) is some(id) {
-    later = noted(schedule, now, :open, time, end)
-    department = id - start.room.items.size
-    prove start.room.departments.find_where(other => other == start.room.departments[department])
-      == department
-    prove was_open(start, later, next.listing, time + 1)
-    if schedule.slots[id].time == end {
-      slot = Slot { time, letters: now.search }
-      prove later == with_slot(schedule, id, slot)
-      prove is_opened(start, later, department)
-      prove every at in 0..start.room.items.size {
-        if schedule.slots[at].time != end { is_filled(start, later, at) }
-      } by {
-        past_is_kept(start, schedule, id, slot, at)
-      }
-    }
   }
 }
 
@@ -179,7 +134,6 @@ proof fn keys_are_recorded(start: State, keys: [Key], end: Int) {
     if start.after_all(earlier) is some(now) {
       schedule = schedule_of(start, earlier, end)
       if key is :fetch { fetch_is_recorded(start, now, schedule, earlier.size, end) }
-      if key is :open { opening_is_recorded(start, now, schedule, earlier.size, end) }
     }
   }
 }

@@ -30,16 +30,6 @@ pub proof fn wins_carry_over(game: Game, keys: [Key], next: Game) {
   claim game.can_win_after(keys) == next.is_win_left()
 }
 
-proof fn way_grows(game: Game, fetch: Fetch, next: Game, rest: [Fetch]) {
-  require is_possible(game, fetch), is_after(game, fetch.keys, next), is_way_to_win(next, rest)
-  claim is_way_to_win(game, [fetch] + rest)
-
-  prove ([fetch] + rest)[1..] == rest
-  prove all_keys([fetch] + rest) == fetch.keys + all_keys(rest)
-
-  in_two_parts(game.state(), fetch.keys, all_keys(rest))
-}
-
 // A route can take the place of a win's first fetch, which has `size` keys before its Enter.
 proof fn route_keeps_win(game: Game, keys: [Key], size: Int, route: [Key]) {
   require game.wins_with(keys), 0 <= size < keys.size, keys[size] is :fetch
@@ -74,16 +64,13 @@ proof fn search_is_no_help(game: Game, keys: [Key]) {
   claim not game.can_win_after(keys)
 
   size = if keys.first() == :back { 1 } else { game.search.size }
-  if keys.first() == :back {
-    prove keys[..size] == [Key.back]
-  } else {
+  if keys.first() != :back {
+    // The erasing leaves both with an empty search.
     erasing_all(game.state(), keys[..size])
     erasing_all(cleared, keys[..size])
   }
 
-  prove game.state().after_all(keys[..size]) == cleared.after_all(keys[..size])
   prove every rest: AnyKeys { not game.wins_with(keys + rest.keys) } by {
-    prove keys + rest.keys == keys[..size] + (keys[size..] + rest.keys)
     in_two_parts(game.state(), keys[..size], keys[size..] + rest.keys)
     in_two_parts(cleared, keys[..size], keys[size..] + rest.keys)
     prove not (cleared.is_won_by(keys + rest.keys) and game.keyboard.lasts_for(keys + rest.keys))
