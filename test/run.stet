@@ -1,5 +1,6 @@
 // Types into the built program, PROGRAM, on a terminal of its own, and checks what it draws.
-// It wins the round that README.md shows, gives up a replay, and goes up a level.
+// It wins the round that README.md shows, gives up a replay, and goes up a level. Then it
+// times hints and the comparison at the top level.
 import exec
 import net
 import settings
@@ -19,6 +20,20 @@ const steps: List<(Text, Text)> = [
   (" ", "7 to fill"),
 ]
 
+// Four wins lead from round 4294967293 to round 1 of level 5, which its first Enter loses.
+const timed_steps: List<(Text, Text)> = [
+  (" ", "5 to fill"),
+  ("d\tpa\ro\ti\r\x1bnc\rm\tf\rl\r ", "7 to fill"),
+  ("k\th\rla\ri\rs\tpo\rh\r\x1bns\rd\tra\r ", "8 to fill"),
+  ("ed\rrn\rut\rz\ro\tla\rm\ry\td\rk\tas\r ", "10 to fill"),
+  ("m\tla\rr\rent\rb\ro\tu\rc\r\x1bap\ry\td\rs\tu\r\x1bhf\r ", "12 to fill"),
+  ("\x14", "Hint: fetch the "),
+  ("oc\rhf\rrp\rgl\rv\rwr\rsw\ru\tta\ren\tt\r", "3 to fill"),
+  ("\x14", "Hint: no win is left. Lost at Enter, with 2 presses spent."),
+  ("\x07", "3 orders went unfilled. Lost at Enter, with 2 presses spent."),
+  ("\t", "From there"),
+]
+
 // Plays the program's output on `screen`, which is a terminal emulator, until that shows `text`.
 fn wait_for(terminal: net.Conn, edit screen: tui.Pane, text: Str) {
   while not screen.frame(0).text().contains(text) {
@@ -27,7 +42,8 @@ fn wait_for(terminal: net.Conn, edit screen: tui.Pane, text: Str) {
   }
 }
 
-fn main() {
+// Each step has to be shown within `limit`.
+fn play(number: Int, script: [(Text, Text)], limit: Duration) {
   program = settings.program("PROGRAM") else panic("PROGRAM isn't set")
   options = exec.Start {
     input: :terminal,
@@ -37,13 +53,15 @@ fn main() {
     input_permit: exec.any_input(),
   }
 
-  :started(child) = exec.start("{program} 1", options) else panic("it didn't start")
+  :started(child) = exec.start("{program} {number}", options) else panic("it didn't start")
   terminal = Exec.stream(child, :input) else panic("it has no terminal")
   var screen = tui.Pane.new(80, 24, 0)
   wait_for(terminal, edit screen, "How to play")
-  for (keys, expected) in steps {
+  for (keys, expected) in script {
+    started = Clock.monotonic()
     terminal.add(keys.bytes)
     wait_for(terminal, edit screen, expected)
+    if Clock.monotonic() - started > limit { panic("it was slow to show {expected}") }
   }
 
   terminal.add("\x11".bytes)
@@ -51,4 +69,9 @@ fn main() {
   // Read to the end, since it can't end while the terminal's buffer is full.
   while tasks.limit_waits(10s, () => terminal.next()) is not none {}
   if not exec.wait_for_end(child) is :exited(0) { panic("it didn't end cleanly") }
+}
+
+fn main() {
+  play(number: 1, steps, limit: 10s)
+  play(number: 4294967293, timed_steps, limit: 1s)
 }
