@@ -79,6 +79,8 @@ fn trips(start: Game, keys: [Key], losing_at: Size? = none) -> List<Trip> {
 
 // With 12 orders and three presses of every letter, this leaves no row to spare on 80 by 24.
 pub fn show(app: App, columns: Size) {
+  proved require app.game.follows_from(app.round.start)
+
   round = app.round
   game = app.game
   losing_key = app.hindsight?.losing_key
