@@ -15,6 +15,8 @@ None.
 9. I'm told that no win is left, or that a key lost the round, exactly when that's true.
 10. Following the hints, or "From there", always wins.
 11. A round in which I took a hint before it was decided never raises my level.
+12. Going back gives me the very round that I played, with the same level, stockroom, orders and keyboard.
+13. Ctrl-P never takes me to a round that I haven't played in this run.
 
 ## Other rules
 - A department is opened by a fragment that only its name has, and then Tab. So opening one costs letters too.
@@ -27,15 +29,18 @@ None.
 - The levels have at most 6, 5, 3, 3 and 2 spare presses. A letter's spare presses are those beyond what the known solution uses of it, or beyond one if it uses none.
 - Every round defeats one hasty player, who always takes the first of the cheapest ways to fill an order.
 - Being stuck doesn't end a round. The player chooses to start again or to give up, and either is allowed at any time. The stuck notice takes the place of every other message, and comes only when no order at all is in reach, which can be well after the round was lost.
-- Starting again puts back the orders along with the presses. Once the comparison is showing, that's the only way back into the round.
-- The first attempt to end, by its last fetch or by giving up, decides the round. If it's a win and no hint was taken in the round, the next round is a level higher, to 5 at most. Otherwise the level stays. Starting again from the stockroom doesn't end an attempt.
+- Starting again puts back the orders along with the presses. Once the comparison is showing, every way back into the round begins at its start.
+- Ctrl-P goes back one round, from the stockroom or the comparison, and opens it at its start. It does nothing at all in the help, or in the round that the run began with.
+- A round that's gone back to has had its comparison, so it's practice, and Space leads to the same level as before (rule 6).
+- When Space leads to a round that was left by Ctrl-P, that opens at its start too, but isn't a new round. It's practice if its comparison was shown, and then keeps the next level that was decided. Otherwise it can still win a level, unless it had a hint (rule 11).
+- The first attempt to end, by its last fetch or by giving up, decides the round. If it's a win and no hint was taken in the round, the next round is a level higher, to 5 at most. Otherwise the level stays. Starting again or going back from the stockroom drops an attempt, and doesn't end it.
 - Once the comparison has been shown, each later attempt at that round is practice. It's played and compared like any other, with its own presses, and has no effect on the next level. The stockroom and the comparison show "Practice" for such an attempt, and for no other.
 - The comparison's bottom row says where Space leads, as in "Space next round (level 2)". The help says that only a win before the solution is seen goes up a level, and what a hint costs.
 - A win is left if any keys at all, from the present search, open list and keyboard, would fill every remaining order. An attempt's losing key is the first after which none is left. It's told as "Lost at C, with 8 presses spent.", counting the presses up to and including that key.
 - Ctrl-T asks for a hint, in the stockroom alone, and changes nothing in the game. The hint names an order that can be filled next with a win still left, or says that no win is left and tells the losing key. Ctrl-T again gives that order's keys, with none that could be left out, and a third changes nothing. The same attempt always gets the same hint.
-- Typing the next of a hint's keys takes it off the front, and its Enter clears the hint. Any other key that the game accepts clears it too, as does starting again. So a hint that shows no keys is cleared by every accepted key. Refused keys, arrows and the help leave it.
+- Typing the next of a hint's keys takes it off the front, and its Enter clears the hint. Any other key that the game accepts clears it too, as does starting again or going back. So a hint that shows no keys is cleared by every accepted key. Refused keys, arrows and the help leave it.
 - A hint has its own row. Without Ctrl-T, the stockroom doesn't tell whether a win is left, beyond the stuck notice.
-- Any hint, even that no win is left, marks the round "Hinted" in the stockroom and the comparison, and starting again doesn't undo that. A practice attempt may take hints, and shows only "Practice". Each new round begins unhinted.
+- Any hint, even that no win is left, marks the round "Hinted" in the stockroom and the comparison, and neither starting again nor leaving the round undoes that. A practice attempt may take hints, and shows only "Practice". Each new round begins unhinted.
 - When orders went unfilled, the comparison tells the losing key, or says "A win was still left." The row with the losing key begins with "!". After the last fetch, that's a "(nothing)" row, even with 0 presses.
 - Tab then swaps the known solution for "From there", which has keys that win from just before the losing key, or from where the player gave up. Its rows are the hints that would be given from there, less their Enters. Each comparison opens on the known solution, and after a win Tab does nothing.
 - Everything fits on 80 by 24, with nothing cut, for any round's number.
