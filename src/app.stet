@@ -10,6 +10,10 @@ pub type Notice = fetched(Text) | refused(Refusal) | dead_arrow
 
 pub type Screen = help | board | report
 
+// All of a round that outlasts an attempt at it. The round is frozen, since the whole App is copied
+// for each key.
+data Standing { round: Frozen<Round>, has_shown_solution: Bool, is_hinted: Bool, next_level: Level }
+
 pub type App {
   pub readonly round: Round,
   pub readonly game: Game,
@@ -25,22 +29,26 @@ pub type App {
   pub readonly hindsight: Hindsight? = none,
   // Whether the comparison has "From there" in place of the known solution.
   pub readonly shows_from_there: Bool = false,
+  // This run's other rounds, in order. There are later ones only after going back.
+  earlier: List<Standing> = [],
+  later: List<Standing> = [],
 }
   // The game is always this round's start, after the keys that are in its history and no others.
   claim @game.follows_from(@round.start)
 
-  // Only the next round changes the round. The help, the arrows and giving up leave the game alone.
-  claim every method except [next_round] { identical(@round, old @round) }
-  claim every method except [press, restart, next_round] { identical(@game, old @game) }
+  // Only going on or back changes the round. The help, the arrows and giving up leave the game
+  // alone.
+  claim every method except [next_round, go_back] { identical(@round, old @round) }
+  claim every method except [press, restart, next_round, go_back] { identical(@game, old @game) }
 
   // An attempt that has ended can't be taken up again, now that the solution has been shown.
-  claim every method except [restart, next_round] {
+  claim every method except [restart, next_round, go_back] {
     if old @screen == :report { @screen is :report }
   }
 
   // An attempt that's won has ended, and only a new attempt can start or stop being practice.
   claim if @game.state().is_won() { @screen is :report }
-  claim every method except [restart, next_round] { @is_practice == old @is_practice }
+  claim every method except [restart, next_round, go_back] { @is_practice == old @is_practice }
 
   // The first attempt to end decides the round. Only a win without a hint goes up a level.
   claim if not @is_practice {
@@ -49,13 +57,13 @@ pub type App {
   }
 
   // Nothing that's done after the solution has been shown changes the next round's level.
-  claim every method except [next_round] {
+  claim every method except [next_round, go_back] {
     if (old self).has_shown_solution() { @has_shown_solution() and @next_level == old @next_level }
   }
 
-  // Asking for a hint marks the round, and nothing else does. The mark lasts until the next round.
+  // Asking for a hint marks the round, and nothing else does. The mark stays with its round.
   claim if @hint is not none { @is_hinted }
-  claim every method except [ask_for_hint, next_round] { @is_hinted == old @is_hinted }
+  claim every method except [ask_for_hint, next_round, go_back] { @is_hinted == old @is_hinted }
 
   // What a hint or the comparison says is true of the game as it stands.
   claim if @hint is some(shown) { shown.is_true_of(@round.start, @game) }
@@ -66,7 +74,9 @@ pub type App {
   }
 
   // The help and the arrows leave a hint as it is.
-  claim every method except [press, ask_for_hint, restart, next_round] { @hint == old @hint }
+  claim every method except [press, ask_for_hint, restart, next_round, go_back] {
+    @hint == old @hint
+  }
 
 spec fn App.has_shown_solution(self) -> Bool { @is_practice or @screen is :report }
 
@@ -191,12 +201,32 @@ pub fn App.swap_panel(edit self) {
   if @hindsight is not none { @shows_from_there = not @shows_from_there }
 }
 
+fn App.standing(self) -> Standing {
+  Standing {
+    round: Frozen.of(@round),
+    has_shown_solution: @is_practice or @screen is :report,
+    is_hinted: @is_hinted,
+    next_level: @next_level,
+  }
+}
+
+// A new attempt at a round that has been played.
+fn App.resume(standing: Standing, take earlier: List<Standing>, take later: List<Standing>) -> App {
+  App {
+    ..App.new(standing.round.value),
+    is_practice: standing.has_shown_solution,
+    is_hinted: standing.is_hinted,
+    next_level: standing.next_level,
+    earlier,
+    later,
+  }
+}
+
 // The orders go back on the shelves along with the presses, so starting again refunds nothing.
 pub fn App.restart(edit self) {
   claim @is_at_start() and @is_practice == (old self).has_shown_solution()
 
-  is_practice = @is_practice or @screen is :report
-  self = App { ..App.new(@round), is_practice, is_hinted: @is_hinted, next_level: @next_level }
+  self = App.resume(@standing(), @earlier, @later)
 }
 
 pub fn App.next_round(edit self) {
@@ -204,7 +234,19 @@ pub fn App.next_round(edit self) {
   proved require @screen is :report
   claim never panics
   claim @is_at_start() and @round.number == (old @round.number + 1) % (1 << 32)
-  claim @round.level == old @next_level and not @is_practice and not @is_hinted
+  claim @round.level == old @next_level
+  claim if (old @later).is_empty() { not @is_practice and not @is_hinted }
 
-  self = App.new(Round.new(@round.number +% 1, @next_level))
+  earlier = @earlier + [@standing()]
+  self = if @later.first() is some(next) {
+    App.resume(next, earlier, copy @later[1..])
+  } else {
+    App { ..App.new(Round.new(@round.number +% 1, @next_level)), earlier }
+  }
+}
+
+// Drops the attempt without ending it, so a round that's undecided stays so.
+pub fn App.go_back(edit self) {
+  previous = @earlier.last() else return
+  self = App.resume(previous, copy @earlier[..@earlier.size - 1], [@standing()] + @later)
 }

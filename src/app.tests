@@ -1,11 +1,12 @@
-// Practice, hints and the next level, as a player sees them. These tests type keys into the real
-// view.
+// Practice, hints, going back and the next level, as a player sees them. These tests type keys into
+// the real view.
 import ./round { Level }
 import ./samples { terminal_bytes, type_into }
 
 const restart = "\x12"
 const give_up = "\x07"
 const hint = "\x14"
+const go_back = "\x10"
 
 // These win rounds 1 and 2 of level 1.
 const win = "s\tm\rpi\r\x1bed\rhe\rta\r"
@@ -134,4 +135,87 @@ test "the first attempt to end decides the next level, whatever follows it" (
     number +%= 1
     check_space_gives(edit app, number, level)
   }
+}
+
+test "Ctrl-P opens the round before, at the level at which it was played" {
+  var app = first_round()
+  expect screen_after(edit app, "{win} ").contains("Level 2/5   Round 2 ")
+  screen = screen_after(edit app, go_back)
+  expect screen.contains("Level 1/5   Round 1 ") and screen.contains("Presses 0 (known: 10)")
+  expect ["seeds", "sheets", "starch", "pins", "thimble"].all(
+    name => screen.contains("│ ▸ {name} ")
+  )
+  expect screen.contains("5 to fill") and screen.contains("E ●●● ")
+  expect screen_after(edit app, "th\r").contains("Fetched the thimble.")
+}
+
+test "Ctrl-P goes back as far as the round that the run began with" {
+  var app = App.new(Round.new(3, 4))
+  expect screen_after(edit app, "{give_up} {give_up} ").contains("Level 4/5   Round 5 ")
+  expect screen_after(edit app, go_back).contains("Level 4/5   Round 4 ")
+  screen = screen_after(edit app, go_back)
+  expect screen.contains("Level 4/5   Round 3 ") and screen_after(edit app, go_back) == screen
+}
+
+test "Ctrl-P drops the attempt, and leaves no search, hint or message" {
+  var app = App.new(Round.new(6, 1))
+  left = screen_after(edit app, "{give_up} a\tb\rm")
+  expect left.contains("Round 7 ")
+    and left.contains("Search CAMPING")
+    and left.contains("Presses 3 ")
+  screen = screen_after(edit app, each("", hint, "\x1b[C") + go_back)
+  expect screen.contains("Round 6 ") and screen.contains("Presses 0 (known: 9)")
+  expect screen.contains("5 to fill") and screen.contains("Search everything: █")
+  expect not screen.contains("Hint") and screen.contains("Type any part of a name.")
+}
+
+test "Ctrl-P does nothing at all in the run's first round" {
+  var app = App.new(Round.new(3, 1))
+  screen = screen_after(edit app, "ol\rma\rut\rr")
+  expect screen.contains("Presses 7 ") and screen.contains("Search everything: r█")
+  _ = screen_after(edit app, each("", hint, "\x1b[C", give_up, "{give_up}\t"))
+  before = copy app
+  _ = screen_after(edit app, go_back)
+  expect app == before
+}
+
+test "Ctrl-P works on the comparison, and goes from round 0 to the last number" {
+  var app = App.new(Round.new(4294967295, 1))
+  expect screen_after(edit app, "{give_up} ").contains("Round 0 ")
+  expect screen_after(edit app, give_up).contains("went unfilled")
+  expect screen_after(edit app, go_back)
+    .contains(each("Level 1/5   Round 4294967295 ", "5 to fill"))
+}
+
+test "Ctrl-P does nothing in a window that's too small" {
+  var app = first_round()
+  _ = screen_after(edit app, "{give_up} ")
+  _ = type_into(edit app, go_back, (79, 24))
+  expect app.round.number == 2
+}
+
+test "a round that's gone back to is practice, which neither wins a level nor loses one" {
+  (first, second, level) = each((give_up, win, 1), (win, give_up, 2))
+  var app = first_round()
+  expect screen_after(edit app, "{first} {go_back}").contains("Stockroom (Practice)")
+  expect screen_after(edit app, second).contains("Practice: ")
+  check_space_gives(edit app, number: 2, level)
+}
+
+test "a round that was left by Ctrl-P opens at its start, and can still win a level" {
+  var app = first_round()
+  start = screen_after(edit app, "{give_up} ")
+  expect screen_after(edit app, "ten\rh{go_back}{give_up} ") == start
+  _ = screen_after(edit app, second_win)
+  check_space_gives(edit app, number: 3, level: 2)
+}
+
+test "going back and on again forgets neither a hint nor a solution that was shown" {
+  (typed, mark, level) =
+    each((hint, "Hinted", 1), (give_up, "Practice", 1), (second_win, "Practice", 2))
+  var app = first_round()
+  screen = screen_after(edit app, "{give_up} {typed}{go_back}{give_up} ")
+  expect screen.contains("Round 2 ") and screen.contains("Stockroom ({mark})")
+  expect screen_after(edit app, second_win).contains("All orders filled")
+  check_space_gives(edit app, number: 3, level)
 }

@@ -104,6 +104,7 @@ fn play(edit app: App) {
   })
 
   if ui.is_pressed(:char('r'), mods: :ctrl) { app.restart() }
+  if ui.is_pressed(:char('p'), mods: :ctrl) { app.go_back() }
   if ui.is_pressed(:char('g'), mods: :ctrl) { app.end_round() }
   if ui.is_pressed(:char('?')) { app.open_help() }
 
@@ -142,6 +143,7 @@ fn review(edit app: App, columns: Size) {
   if ui.is_pressed(:tab) { app.swap_panel() }
   if ui.is_pressed(:char(' ')) { app.next_round() }
   if ui.is_pressed(:char('r'), mods: :ctrl) { app.restart() }
+  if ui.is_pressed(:char('p'), mods: :ctrl) { app.go_back() }
 }
 
 fn game_key(event: tui.Event) -> Key? {

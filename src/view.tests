@@ -132,7 +132,7 @@ test "each letter, small or capital, wears its own key" {
   expect app.game.history == [Key.letter(Letter('a' + at))]
 }
 
-type Action = game(Key) | solve | arrow | question_mark | space | hint | restart | give_up
+type Action = game(Key) | solve | arrow | question_mark | space | hint | restart | give_up | go_back
 type Actions = List<Action> where it.size <= 30
 
 // What README.md says that a key does on each screen. Returns what a terminal sends for it.
@@ -173,6 +173,10 @@ fn act(edit app: App, action: Action) -> Text {
     :give_up => {
       if screen is :board { app.end_round() }
       "\x07"
+    }
+    :go_back => {
+      if screen is not :help { app.go_back() }
+      "\x10"
     }
   }
 }
