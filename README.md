@@ -17,10 +17,13 @@ It needs a terminal of at least 80 by 24.
 | Backspace | Erases a letter. |
 | Ctrl-T | Asks for a hint, and again for its keys. It spends no press, but a hinted round can't win a level. |
 | Ctrl-R, Ctrl-G, Ctrl-Q | Start the round again, give up and see the solution, or quit. |
+| Ctrl-P | Goes back to the round before, at the level at which you played it, as far as the round that this run began with. |
 | Space | Goes from the comparison to the next round. The bottom row says at which level. |
 | ? | Shows how to play. |
 
 Only a win with no hint, before you've seen the solution, goes up a level, to 5 at most. Until then you can start again as often as you like. Once you've won or given up, further attempts at that round are marked "Practice", and can neither win a level nor lose one.
+
+Ctrl-P drops the attempt that you're making, which doesn't count as giving up. You've seen the solution of the round that you go back to, so it's practice. Space then leads to the round that you left, from its start, and that can still win a level unless you'd had a hint in it or seen its solution.
 
 A hint names an order that you can fill next and still win. If no win is left, it says so, and tells the key that lost the round. After any hint the round is marked "Hinted", even if you start again.
 

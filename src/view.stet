@@ -34,6 +34,7 @@ const controls: List<(Text, Text)> = [
   ("Ctrl-T", "Ask for a hint, and again for its keys. It spends no press,"),
   ("", "but winning the round then doesn't go up a level."),
   ("Ctrl-R", "Start the round again."),
+  ("Ctrl-P", "Go back to the round before, for practice."),
   ("Ctrl-G", "Give up, and see the known solution."),
 ]
 
@@ -71,7 +72,7 @@ fn title_bar(app: App) {
 }
 
 fn explain(edit app: App) {
-  ui.panel("How to play", gap: 1, padding: (2, 1), () => {
+  ui.panel("How to play", gap: 1, padding: (2, 0), () => {
     ui.text(story)
     ui.column(() => {
       for (key, action) in controls {

@@ -124,6 +124,15 @@ test "the help says which win goes up a level" {
   expect screen_after("?").contains("Only a win before you've seen the solution goes up a level.")
 }
 
+test "the whole help fits and lists Ctrl-P, which does nothing there" {
+  help = screen_after("\x07 ?")
+  expect (story.lines() + tips.lines()).all(line => help.contains(line))
+  expect controls.all(((key, action)) => help.contains(key.pad_end(12) + action))
+  expect help.contains(each("Ctrl-P ", "╰──", "Space to the stockroom")) and not help.contains("…")
+  expect screen_after("\x07 ?\x10") == help
+  expect screen_after("\x07 ?\x10 ").contains(each("Round 2 ", "5 to fill"))
+}
+
 test "each letter, small or capital, wears its own key" {
   at = each(0..26)
   alphabet = each("abcdefghijklmnopqrstuvwxyz", "ABCDEFGHIJKLMNOPQRSTUVWXYZ")
