@@ -219,3 +219,103 @@ test "going back and on again forgets neither a hint nor a solution that was sho
   expect screen_after(edit app, second_win).contains("All orders filled")
   check_space_gives(edit app, number: 3, level)
 }
+
+// Moves that drop an attempt, end one, or lead to another round.
+type Move = solve | resign | type_letter | take_hint | start_again | space | back | resign_and_space
+type Moves = List<Move> where it.size <= 30
+
+// What a player could note down about a round. `verdict` is the next level, once that's decided.
+data Memory { round: Round, had_hint: Bool = false, verdict: Int? = none }
+
+// A plain model of a run, from the words of NOTES.md.
+data Diary {
+  rounds: List<Memory>,
+  at: Size = 0,
+  has_ended: Bool = false,
+  is_practice: Bool = false,
+}
+
+fn Diary.open(edit self, at: Size) {
+  @at = at
+  @has_ended = false
+  @is_practice = @rounds[at].verdict is not none
+}
+
+fn Diary.end_attempt(edit self, is_win: Bool) {
+  @has_ended = true
+  edit memory = @rounds[@at]
+  goes_up = is_win and not memory.had_hint and memory.round.level < 5
+  if memory.verdict is none { memory.verdict = memory.round.level + Int(goes_up) }
+}
+
+// Returns what a terminal sends for the move.
+fn Diary.make(edit self, move: Move) -> Text {
+  memory = @rounds[@at]
+  match move {
+    :solve => {
+      @open(@at)
+      @end_attempt(is_win: true)
+      restart + terminal_bytes(memory.round.solution)
+    }
+    :resign => {
+      @end_attempt(is_win: false)
+      give_up
+    }
+    :type_letter => "e"
+    :take_hint => {
+      if not @has_ended { @rounds[@at].had_hint = true }
+      hint
+    }
+    :start_again => {
+      @open(@at)
+      restart
+    }
+    :space => {
+      if @has_ended and memory.verdict is some(level) {
+        if @at == @rounds.size - 1 {
+          @rounds.push(Memory { round: Round.new(memory.round.number +% 1, Level(level)) })
+        }
+
+        @open(@at + 1)
+      }
+
+      " "
+    }
+    :back => {
+      if @at > 0 { @open(@at - 1) }
+      go_back
+    }
+    :resign_and_space => @make(:resign) + @make(:space)
+  }
+}
+
+fn check_run(first: Round, moves: [Move]) {
+  var app = App.new(first), diary = Diary { rounds: [Memory { round: first }] }
+  for move in moves {
+    was_at = diary.at
+    screen = screen_after(edit app, diary.make(move))
+    memory = diary.rounds[diary.at]
+    expect app.round == memory.round
+    expect screen.contains("Level {memory.round.level}/5   Round {memory.round.number} ")
+    expect screen.contains("Known solution") == diary.has_ended
+    expect screen.contains("Practice") == diary.is_practice
+    expect screen.contains("Hinted") == (memory.had_hint and not diary.is_practice)
+    if diary.at != was_at {
+      expect app.game == memory.round.start and not screen.contains("Hint:")
+    }
+
+    if diary.has_ended and memory.verdict is some(level) { check_promise(edit app, level) }
+  }
+}
+
+test "a run that goes back and on matches a plain model" (number: u32, level: Level, moves: Moves) {
+  set_time_limit(120s)
+  check_run(Round.new(number, level), moves)
+}
+
+test "several rounds keep their own levels and marks, there and back again" {
+  there: List<Move> = [:solve, :space, :resign_and_space, :solve, :space, :take_hint]
+  back = List.filled(4, Move.back)
+  again = List.filled(4, [Move.solve, Move.space]).flat_map(pair => copy pair[..])
+  check_run(Round.new(4294967294, 1), there + back + again + back + again)
+}
