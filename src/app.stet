@@ -12,7 +12,9 @@ pub type Screen = help | board | report
 
 // All of a round that outlasts an attempt at it. The round is frozen, since the whole App is copied
 // for each key.
-data Standing { round: Frozen<Round>, has_shown_solution: Bool, is_hinted: Bool, next_level: Level }
+type Standing { round: Frozen<Round>, has_shown_solution: Bool, is_hinted: Bool, next_level: Level }
+  // A round that's undecided has won no level.
+  claim @has_shown_solution or @next_level == @round.level
 
 pub type App {
   pub readonly round: Round,
@@ -78,6 +80,48 @@ pub type App {
     @hint == old @hint
   }
 
+  // Each round of the run is the one that the comparison before it promised.
+  claim every at in 1..@run().size { @run()[at - 1].leads_to(@run()[at].round) }
+
+  // A round joins the run only as the one in play, and only going on or back moves along the run.
+  claim every method {
+    @run().size == (old self).run().size or @run().size == @place() + 1 == (old self).run().size + 1
+  }
+  claim every method except [next_round, go_back] {
+    identical(@earlier, old @earlier) and identical(@later, old @later)
+  }
+
+  // Wherever the player goes, no round is replaced, loses its hint's mark or is decided again.
+  claim every method {
+    every at, was in (old self).run() { at < @run().size and @run()[at].carries_on_from(was) }
+  }
+
+// The rounds that have been played in this run, of which the one in play is at `place`.
+spec fn App.run(self) -> [Standing] {
+  in_play = Standing {
+    round: Frozen.of(@round),
+    has_shown_solution: @has_shown_solution(),
+    is_hinted: @is_hinted,
+    next_level: @next_level,
+  }
+
+  @earlier + [in_play] + @later
+}
+
+spec fn App.place(self) -> Int { @earlier.size }
+
+spec fn Standing.leads_to(self, next: Round) -> Bool {
+  @has_shown_solution
+    and next.level == @next_level
+    and next.number == (@round.number + 1) % (1 << 32)
+}
+
+spec fn Standing.carries_on_from(self, was: Standing) -> Bool {
+  identical(@round, was.round)
+    and (@is_hinted or not was.is_hinted)
+    and if was.has_shown_solution { @has_shown_solution and @next_level == was.next_level }
+}
+
 spec fn App.has_shown_solution(self) -> Bool { @is_practice or @screen is :report }
 
 spec fn App.is_at_start(self) -> Bool {
@@ -90,7 +134,7 @@ spec fn App.is_at_start(self) -> Bool {
 
 pub fn App.new(take round: Round) -> App {
   claim identical(result.round, round) and result.is_at_start() and not result.is_practice
-  claim not result.is_hinted
+  claim not result.is_hinted and result.run().size == 1
 
   App { game: round.start, next_level: round.level, round }
 }
@@ -211,7 +255,10 @@ fn App.standing(self) -> Standing {
 }
 
 // A new attempt at a round that has been played.
-fn App.resume(standing: Standing, take earlier: List<Standing>, take later: List<Standing>) -> App {
+fn App.resume(standing: Standing, earlier: [Standing], later: [Standing]) -> App {
+  spec run = earlier + [standing] + later
+  proved require every at in 1..run.size { run[at - 1].leads_to(run[at].round) }
+
   App {
     ..App.new(standing.round.value),
     is_practice: standing.has_shown_solution,
@@ -235,11 +282,18 @@ pub fn App.next_round(edit self) {
   claim never panics
   claim @is_at_start() and @round.number == (old @round.number + 1) % (1 << 32)
   claim @round.level == old @next_level
-  claim if (old @later).is_empty() { not @is_practice and not @is_hinted }
+
+  // A round that was left by going back is as it was left. Any other is new.
+  claim @place() == (old self).place() + 1
+  claim if (old @later).is_empty() {
+    not @is_practice and not @is_hinted
+  } else {
+    identical(@run(), (old self).run())
+  }
 
   earlier = @earlier + [@standing()]
   self = if @later.first() is some(next) {
-    App.resume(next, earlier, copy @later[1..])
+    App.resume(next, earlier, @later[1..])
   } else {
     App { ..App.new(Round.new(@round.number +% 1, @next_level)), earlier }
   }
@@ -247,6 +301,17 @@ pub fn App.next_round(edit self) {
 
 // Drops the attempt without ending it, so a round that's undecided stays so.
 pub fn App.go_back(edit self) {
+  claim never panics
+  claim identical(@run(), (old self).run())
+  claim if (old self).place() == 0 {
+    identical(self, old self)
+  } else {
+    @place() == (old self).place() - 1 and @is_at_start() and @is_practice
+  }
+
+  // It's the very round that was played.
+  claim identical(@round, (old self).run()[@place()].round.value)
+
   previous = @earlier.last() else return
-  self = App.resume(previous, copy @earlier[..@earlier.size - 1], [@standing()] + @later)
+  self = App.resume(previous, @earlier[..@earlier.size - 1], [@standing()] + @later)
 }

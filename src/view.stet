@@ -43,6 +43,7 @@ pub fn show(edit app: App) {
   // Presses are spent only while the stockroom is showing, and the comparison is never skipped.
   claim before App.press(shown, _) { shown.screen is :board }
   claim before App.next_round(shown) { shown.screen is :report }
+  claim before App.go_back(shown) { shown.screen is not :help }
 
   ui.with_size((columns, rows) => {
     // Presses mustn't be spent on shelves that are partly out of sight.
