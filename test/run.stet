@@ -1,5 +1,5 @@
 // Types into the built program, PROGRAM, on a terminal of its own, and checks what it draws.
-// It wins the round that README.md shows, gives up a replay, and goes up a level. Then it
+// It wins the round that README.md shows, gives up a replay, goes up a level and goes back. Then it
 // times hints and the comparison at the top level.
 import exec
 import net
@@ -18,6 +18,8 @@ const steps: List<(Text, Text)> = [
   ("\x12", "Stockroom (Practice)"),
   ("\x07", "next round (level 2)"),
   (" ", "7 to fill"),
+  ("\x10", "Level 1/5   Round 1 "),
+  ("\x07 ", "Level 2/5   Round 2 "),
 ]
 
 // Four wins lead from round 4294967293 to round 1 of level 5, which its first Enter loses.
