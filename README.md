@@ -25,7 +25,7 @@ Only a win with no hint, before you've seen the solution, goes up a level, to 5 
 
 Ctrl-P drops the attempt that you're making, which doesn't count as giving up. You've seen the solution of the round that you go back to, so it's practice. Space then leads to the round that you left, from its start, and that can still win a level unless you'd had a hint in it or seen its solution.
 
-A hint names an order that you can fill next and still win. If no win is left, it says so, and tells the key that lost the round. After any hint the round is marked "Hinted", even if you start again.
+A hint names an order that you can fill next and still win. If no win is left, it says so, and tells the key that lost the round. After any hint the round is marked "Hinted", even if you start again, or leave it and return.
 
 When you give up, the comparison tells that losing key too, and marks its row with "!". Tab then swaps the known solution for "From there", which has keys that win from just before the losing key, or from where you gave up if a win was still left.
 
@@ -62,7 +62,8 @@ Proved, for every round and any keys:
 - **The search.** A letter goes on its end, and Backspace takes off just one. Esc clears it, and so do a fetch and opening a department. A key that's refused changes nothing in the game, and the game's reason for refusing it is true.
 - **Wear.** A letter is typed exactly when it has a press left, and that costs one press of it. No key gives a press back during an attempt. Your score is the number of presses that the keyboard has lost.
 - **Around the game.** The help, the arrows and giving up leave your game as it was, and presses are spent only on the stockroom's screen. The last fetch ends the attempt, and one that has ended can't be resumed. Starting again puts back the whole of the round's start, orders included.
-- **The next round.** It has the next number. It's a level higher if the first attempt to end was a win below level 5, with no hint asked for in that round so far, and otherwise at the same level. Nothing that you do once the solution has been shown changes that. An attempt is practice exactly when it began after its round's comparison.
+- **The next round.** It has the next number. It's a level higher if the first attempt to end was a win below level 5, with no hint asked for in that round so far, and otherwise at the same level. Nothing that you do once the solution has been shown changes that, not even going back. An attempt is practice exactly when it began after its round's comparison.
+- **Going back.** It opens the very round that you played before this one, at its start and as practice. In the run's first round it changes nothing. It never leads to a round that you haven't played in this run. The round that you leave isn't given up, and keeps any hint's mark and any level that was decided, for when you come to it again.
 - **Every round can be won.** It has something on order, and its known solution fills every order on the keyboard that you're given. Making a round can't crash.
 - **Spare presses.** A round of level 1 to 5 has at most 6, 5, 3, 3 or 2 spare presses in all. A letter's spare presses are those beyond what the known solution uses of it, or beyond one if it uses none.
 - **Being stuck.** A game counts as stuck exactly when orders are left and no sequence of keys, however long, could fill one.
@@ -76,6 +77,7 @@ The proofs stop at the terminal. These are only tested:
 - Which action each of the terminal's keys stands for, on each screen, such as that Ctrl-R starts a new attempt and not a new game that forgets the first one. This is tried on generated bursts of keys.
 - All that's drawn, including the words for a refusal, and that the notice shows when the game is stuck. The board is read back off the screen after each key, on generated rounds.
 - That "Practice" shows on just the practice attempts, and that the level on the comparison's bottom row is the one that Space gives. Both are read off the screen over generated runs of wins, losses and replays.
+- That Ctrl-P goes back from both the stockroom and the comparison, and the number, level and marks that are then drawn. Generated runs that go back and on are compared with a plain model.
 - That a hint has no keys that could be left out, that the rows of "From there" are the hints that you'd get, and that each comes within a second. The time is checked on one round of level 5, in the built program.
 - How hints, "Hinted", the losing key, the "!" and "From there" are drawn. The keys of hints and of "From there" are read off the screen on generated rounds and typed back in, and have to win.
 - The names, keys and counts that the comparison shows, by order and by letter, and that a long row keeps every press. They're read back off the screen on generated rounds of every level, and the solution that's shown is typed back in, and has to win.
