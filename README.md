@@ -61,20 +61,20 @@ Proved, for every round and any keys:
 - **The open list.** Tab opens a department exactly when its name is the only one that matches, and Esc opens the list of everything. Letters, Backspace and Enter leave the list as it is.
 - **The search.** A letter goes on its end, and Backspace takes off just one. Esc clears it, and so do a fetch and opening a department. A key that's refused changes nothing in the game, and the game's reason for refusing it is true.
 - **Wear.** A letter is typed exactly when it has a press left, and that costs one press of it. No key gives a press back during an attempt. Your score is the number of presses that the keyboard has lost.
-- **Around the game.** The help, the arrows and giving up leave your game as it was, and presses are spent only on the stockroom's screen. The last fetch ends the attempt, and one that has ended can't be resumed. Starting again puts back the whole of the round's start, orders included.
-- **The next round.** It has the next number. It's a level higher if the first attempt to end was a win below level 5, with no hint asked for in that round so far, and otherwise at the same level. Nothing that you do once the solution has been shown changes that, not even going back. An attempt is practice exactly when it began after its round's comparison.
-- **Going back.** It opens the very round that you played before this one, at its start and as practice. In the run's first round it changes nothing. It never leads to a round that you haven't played in this run. The round that you leave isn't given up, and keeps any hint's mark and any level that was decided, for when you come to it again.
+- **An attempt.** The help, the arrows and giving up leave your search, orders and keyboard as they were, and presses are spent only on the stockroom's screen. The last fetch ends the attempt, and one that has ended can't be resumed. Starting again puts back the whole of the round's start, orders included.
+- **The next round.** It has the next number. It's a level higher, to 5 at most, if you won this round before you'd had a hint in it, and before you'd seen its solution. Otherwise it's at the same level. Once the solution has been shown, nothing that you do in that run changes the next level, not even going back. An attempt is practice exactly when it began after its round's comparison.
+- **Going back.** It opens the very round that you played before this one, at its start and as practice. In the run's first round it changes nothing. It never leads to a round that you haven't played in this run. The round that you leave isn't given up. When you come to it again, it still counts as hinted if it was, and still leads to the same level if you'd finished it.
 - **Every round can be won.** It has something on order, and its known solution fills every order on the keyboard that you're given. Making a round can't crash.
 - **Spare presses.** A round of level 1 to 5 has at most 6, 5, 3, 3 or 2 spare presses in all. A letter's spare presses are those beyond what the known solution uses of it, or beyond one if it uses none.
 - **Being stuck.** A game counts as stuck exactly when orders are left and no sequence of keys, however long, could fill one.
 - **The losing key.** A hint or a comparison finds that no win is left exactly when no sequence of keys, however long, would fill every order. The losing key that it gives is the first after which that was so, and its count is of the presses up to and including that key.
-- **Hints.** A hint's keys fetch the order that it names, and leave a win. That stays true as you type them. The first asking gives just the order, and the second its keys. A refused key, the help and the arrows leave a hint, and any other key but its next clears it. Asking leaves your game as it was.
-- **"From there".** Its rows each fill their own order, and together win from just before the losing key, or from where you gave up. Working them out, or a hint, can't crash, short of running out of stack.
-- **The comparison.** Splitting the keys by order can't crash. The parts are the keys that were pressed, split at each fetch, and their presses add up to the total.
+- **Hints.** A hint's keys fetch the order that it names, and leave a win. That stays true as you type them. Asking once gives just the order, and asking again its keys. Asking leaves your game as it was. A hint stays while you type the keys that it shows, until its Enter, and any other key that the game accepts clears it. Refused keys, the help and the arrows leave it.
+- **"From there".** Its rows, each with an Enter, fill their own orders, and together win from just before the losing key, or from where you gave up. Working them out, or a hint, can't crash, short of running out of stack.
+- **The comparison.** Splitting an attempt into rows can't crash, and loses no press. The rows have the keys in the sequence in which they were pressed, no row runs past a fetch, and their presses add up to the total. Which order's name a row gets is only tested.
 
-The proofs stop at the terminal. These are only tested:
+The proofs cover what the game does and decides, and not how it reads the terminal's keys or draws the screen. These are only tested:
 - That making a round finishes. It deals again until a deal will do, and nothing proves that one comes. Also that a round has its level's number of orders, that some rounds have all of their level's spare presses, and that a number brings its round back. 42 rounds of each level are compared with a recorded digest.
-- Which action each of the terminal's keys stands for, on each screen, such as that Ctrl-R starts a new attempt and not a new game that forgets the first one. This is tried on generated bursts of keys.
+- Which action each of the terminal's keys stands for, on each screen, such as that Ctrl-R starts a new attempt, and doesn't forget the round's hint or result. This is tried on generated bursts of keys.
 - All that's drawn, including the words for a refusal, and that the notice shows when the game is stuck. The board is read back off the screen after each key, on generated rounds.
 - That "Practice" shows on just the practice attempts, and that the level on the comparison's bottom row is the one that Space gives. Both are read off the screen over generated runs of wins, losses and replays.
 - That Ctrl-P goes back from both the stockroom and the comparison, and the number, level and marks that are then drawn. Generated runs that go back and on are compared with a plain model.
@@ -82,4 +82,4 @@ The proofs stop at the terminal. These are only tested:
 - How hints, "Hinted", the losing key, the "!" and "From there" are drawn. The keys of hints and of "From there" are read off the screen on generated rounds and typed back in, and have to win.
 - The names, keys and counts that the comparison shows, by order and by letter, and that a long row keeps every press. They're read back off the screen on generated rounds of every level, and the solution that's shown is typed back in, and has to win.
 
-Checked each time a round is made: that one hasty player would get stuck on it. If not, it's dealt again.
+Checked each time a round is made: that a hasty player, who always takes the first of the cheapest ways to fill an order, would get stuck on it. If not, it's dealt again.
