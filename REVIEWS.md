@@ -13,3 +13,18 @@ The built program was played on an 80 by 24 terminal, and its screens were check
 Neither breaks a rule.
 1. **A stray Alt can lose a round.** README.md gives this limit, and a ticket settled it for letters, but not for arrows. In round 7 of level 1, type `a` Tab `b` Enter `mp` Enter, and then Alt-Left as some terminals send it (Esc, and then the arrow). The screen says only "The arrow keys died years ago.", but CAMPING has closed, and a hint says "Lost at Esc, with 4 presses spent." Alt-Q does the same, and spends the Q. Ctrl-R gets the round back at no cost in level.
 2. **A hint erases a search one letter at a time, where one Esc would do.** In the list of everything of round 10 of level 1, type `qzxjvyfgwkbuhmdpcnlrsion`, and Ctrl-T twice. It shows 24 Backspaces and then `ta` Enter, and "From there" does too. None of them could be left out, but Esc `ta` Enter is the same move, and is easier to read.
+
+## 2027-01-08, at 742d809: no bug found
+
+### What was tried
+This review looked where the one above didn't. It played the built program on a terminal, against a new model that also reads the screen's styles.
+- **What's faded and marked.** 19,637 stockrooms of levels 2 to 5, in four sizes of window, with and without NO_COLOR. Every match, faded name, worn letter and dot was right, and so was what Enter and Tab were said to do.
+- **Hints at levels 2 to 5.** In 8,059 hints, leaving out any keys either missed the order or left no win. In 3,600 attempts, each row of "From there" was the very hint given at that point, and the "!" was on the losing key's row. Whether a win was left was taken from the game, where it's proved.
+- **Old rounds.** 10,000 rounds, 2,000 of each level, have the same stockroom, orders, keyboard and solution as at a468f83, where the first version ended.
+- **Speed.** Through a caller that isn't committed, 37,226 hints just after one or two letters at level 5, kept in the search or cleared. None took over 0.07 s. A run of 3,000 rounds, and back again, used 14 MB.
+- **The terminal.** Every control key, Esc before every ASCII byte, several terminals' codes for function keys, the keypad and the mouse, held keys, and bursts of up to 10,000 arrows. Resizing on each screen, with keys pressed while it was too small. TERM set to dumb, linux, vt100 or nothing. The comparison after spending a whole keyboard at level 5.
+
+### For the owner to decide
+Neither breaks a rule, and the two questions above still stand. Both begin in round 7 of level 1, after `a` Tab `b` Enter `mp` Enter.
+1. **On a slow connection, a plain arrow can lose a round.** If Left's code arrives in two parts, 80 ms apart, it's read as Esc and a D. CAMPING closes, the D is spent, and a hint says "Lost at Esc, with 4 presses spent." Gaps of 30 ms did no harm. README.md warns of this only for Alt. Ctrl-R gets the round back at no cost in level.
+2. **A starred row can leave out the losing key.** Type Esc `q` Esc `z` Esc `x` Esc, and Ctrl-G. The comparison says "Lost at Esc, with 4 presses spent.", but the row marked "!" shows just `qzx`, so there's no Esc on the screen to look for.
