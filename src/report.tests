@@ -308,6 +308,35 @@ test "Backspace and Tab can be losing keys too" {
   expect type_into(edit app, "ol\rma\rut\rr{typed}\x07").text().contains(told)
 }
 
+// The lines of the left-hand panel, as they're spaced on the screen.
+fn player_lines(screen: Str) -> List<Text> {
+  lines = screen.lines().filter(line => line.starts_with("│"))
+  lines.map(line => "{line.trim_prefix("│ ").cut_text("│").0.trim_end()}")
+}
+
+test "a starred row keeps the losing key in its place, and no other free key" {
+  (typed, told, row) = each(
+    ("\x1bq\x1bz\x1bx\x1b", "Esc, with 4", "! (nothing)  3* Esc qzx"),
+    ("\x1bq\x1bz\x1bx\x1bel\r", "Esc, with 4", "! label      5* Esc qzxel"),
+    ("f\tq\x1bz\x1bx\x1b", "Tab, with 5", "! (nothing)  4* f Tab qzx"),
+    ("a\x7fq\x1bz\x1bx\x1bj\x1b", "Backspace, with 5", "! (nothing)  5* a←qzxj"),
+    ("p\x1bq\x1bz\x1bx\x1b", "P, with 5", "! (nothing)  4* pqzx"),
+  )
+  var app = App.new(Round.new(7, 1))
+  screen = type_into(edit app, "a\tb\rmp\r{typed}\x07").text()
+  expect screen.contains("Lost at {told} presses spent.")
+  expect player_lines(screen)[..3] == ["✓ backpack   2  a Tab b", "✓ compass    2  mp", row]
+  expect screen.contains("(* shortened)")
+}
+
+test "the Enter that ends a row is shown if it's the losing key" {
+  var app = App.new(Round.new(14, 1))
+  screen = type_into(edit app, "tc\r\x07").text()
+  expect screen.contains("Lost at Enter, with 2 presses spent.") and not screen.contains("*")
+  expect player_lines(screen)[0] == "! pitchfork  2  tc Enter"
+  expect type_into(edit app, "\t").text().lines()[3].contains("││ ✓ stake      1  ←a  ")
+}
+
 test "no row is marked if a win was still left" {
   var app = App.new(Round.new(1, 1))
   screen = type_into(edit app, "th\r\x07").text()
