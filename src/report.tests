@@ -1,7 +1,9 @@
 import random
 import ./app { App }
 import ./round { Level, Round, top_level }
+import ./routes { routes_to }
 import ./samples { keys, small_game, terminal_bytes, type_into }
+import ./wins { way_to_win }
 
 test "each press is put down to the order that it came before, or else to nothing" {
   expect trips(small_game("zcgps"), keys("z<c!g>p!^s")) == [
@@ -48,8 +50,18 @@ data Side { total: Int, rows: List<Row>, unfilled: List<Text>, by_letter: List<I
 
 fn read_number(word: Str) -> Int { word.to_int() else panic("{word} isn't a number") }
 
+// A key's name has a space between it and any other key.
+fn write_keys(typed: Str) -> Text {
+  named = typed.replace("\t", " Tab ").replace("\x1b", " Esc ").replace("\r", " Enter ")
+  named.replace("\x7f", "←").words().list().join(" ")
+}
+
+// Reads one line, so a name that's split over two isn't read as its key.
 fn read_keys(shown: Str) -> Text {
-  shown.replace("Tab", "\t").replace("Esc", "\x1b").replace("←", "\x7f").replace(" ", "")
+  named = shown.replace("Tab", "\t").replace("Esc", "\x1b").replace("Enter", "\r")
+  typed = named.replace("←", "\x7f").replace(" ", "")
+  expect write_keys(typed) == shown
+  typed
 }
 
 fn read_row(words: [Str]) -> Row {
@@ -89,23 +101,31 @@ fn read_side(screen: Str, who: Str) -> Side {
   side
 }
 
+fn made_to_fit(row: Row, shortened: Str, room: Int?) -> Row {
+  is_too_long = room is some(columns) and write_keys(row.typed).char_count() > columns
+  if is_too_long { Row { ..row, typed: shortened, is_starred: true } } else { row }
+}
+
 // What that side should say of these keys. It leaves out the ones that are refused, and watches the
-// shelves to see what's fetched. `losing_at` counts the accepted keys before the losing one.
-fn expected_side(start: Game, pressed: [Key], losing_at: Size? = none) -> Side {
+// shelves to see what's fetched. `losing_at` counts the accepted keys before the losing one. A row
+// that needs more columns than `room` keeps just its letters and the losing key.
+fn expected_side(start: Game, pressed: [Key], losing_at: Size? = none, room: Int? = none) -> Side {
   var side = Side { total: 0, rows: [], unfilled: [], by_letter: List.filled(26, 0) }
   blank = Row { name: "(nothing)", presses: 0, typed: "" }
-  var game = start, row = blank
+  var game = start, row = copy blank, shortened = ""
   for key in pressed {
     orders = game.room.open_orders()
     if orders.is_empty() { break }
 
     game.press(key) catch _ { continue }
-    if losing_at == game.history.size - 1 { row.is_losing = true }
+    is_losing = losing_at == game.history.size - 1
+    if is_losing { row.is_losing = true }
+    if is_losing or key is not :fetch { row.typed += terminal_bytes([key]) }
+    if is_losing or key is :letter(_) { shortened += terminal_bytes([key]) }
     if orders.first_where(at => game.room.items[at].status is :fetched) is some(at) {
-      side.rows.push(Row { ..row, name: game.room.items[at].name })
-      row = blank
-    } else {
-      row.typed += terminal_bytes([key])
+      side.rows.push(made_to_fit(Row { ..row, name: game.room.items[at].name }, shortened, room))
+      row = copy blank
+      shortened = ""
     }
 
     if key is :letter(letter) {
@@ -115,7 +135,7 @@ fn expected_side(start: Game, pressed: [Key], losing_at: Size? = none) -> Side {
     }
   }
 
-  if row.presses > 0 or row.is_losing { side.rows.push(row) }
+  if row.presses > 0 or row.is_losing { side.rows.push(made_to_fit(row, shortened, room)) }
   for item in game.room.items {
     if item.status is :ordered { side.unfilled.push(item.name) }
   }
@@ -162,26 +182,16 @@ fn clumsy_keys(round: Round) -> List<Key> {
 
 fn letters_in(typed: Str) -> Text { typed.bytes.filter(byte => byte is 'a'..='z').utf8_lossy() }
 
-// A player can press any number of keys for one order, and a row has 20 columns for them.
-fn made_to_fit(row: Row) -> Row {
-  whole = row.typed.replace("\t", " Tab ").replace("\x1b", " Esc ").words().list().join(" ")
-  if whole.size <= 20 {
-    row
-  } else {
-    Row { ..row, typed: letters_in(row.typed), is_starred: true }
-  }
-}
-
 fn check_comparison(number: u32, level: Level) {
   var app = App.new(Round.new(number, level))
   pressed = clumsy_keys(app.round)
   screen = type_into(edit app, "{terminal_bytes(pressed)}\x07").text()
   shown = read_side(screen, "You")
-  player = expected_side(app.round.start, pressed, app.hindsight?.losing_key?.at)
+  player = expected_side(app.round.start, pressed, app.hindsight?.losing_key?.at, room: 20)
   known = expected_side(app.round.start, app.round.solution)
   expect read_side(screen, "Known") == known
   expect screen.contains("Presses {player.total} (known: {known.total})")
-  expect shown == Side { ..player, rows: player.rows.map(row => made_to_fit(row)) }
+  expect shown == player
   expect screen.contains("(* letters only)") == shown.rows.any(row => row.is_starred)
 }
 
@@ -237,18 +247,12 @@ fn frantic_keys(round: Round) -> List<Key> {
   pressed
 }
 
-fn presses_alone(side: Side) -> Side {
-  Side {
-    ..side,
-    rows: side.rows.map(row => Row { ..row, typed: letters_in(row.typed), is_starred: false }),
-  }
-}
-
 fn check_every_press(round: Round, pressed: [Key], columns: Int) {
   var app = App.new(round)
   screen = type_into(edit app, "{terminal_bytes(pressed)}\x07", (columns, 24)).text()
-  expect presses_alone(read_side(screen, "You"))
-    == presses_alone(expected_side(round.start, pressed, app.hindsight?.losing_key?.at))
+  losing_at = app.hindsight?.losing_key?.at
+  expect read_side(screen, "You")
+    == expected_side(round.start, pressed, losing_at, room: columns / 2 - 20)
   expect read_side(screen, "Known") == expected_side(round.start, round.solution)
   expect screen.contains("quit") and not screen.contains("…")
 }
@@ -335,6 +339,53 @@ test "the Enter that ends a row is shown if it's the losing key" {
   expect screen.contains("Lost at Enter, with 2 presses spent.") and not screen.contains("*")
   expect player_lines(screen)[0] == "! pitchfork  2  tc Enter"
   expect type_into(edit app, "\t").text().lines()[3].contains("││ ✓ stake      1  ←a  ")
+}
+
+// Keys that leave a win until `last` is pressed, if any turn up. They follow the known solution,
+// waste some letters that it doesn't need, and set out for any order.
+fn keys_that_lose(edit rng: random.Rng, round: Round, last: Key) -> List<Key>? {
+  unneeded = keys(alphabet).filter(key => not round.solution.has(key))
+  for _ in 0..100 {
+    var game = copy round.start
+    game.press_all(round.solution[..rng.below(round.solution.size)])
+    for key in rng.sample(unneeded, rng.below(26)) { game.press_all([key, Key.erase]) }
+
+    routes = game.room.open_orders().flat_map(order => routes_to(game, order))
+    route = rng.choice(routes) else panic("the known solution is stuck")
+    game.press_all(route[..rng.below(route.size)])
+
+    var next = copy game
+    next.press(last) catch _ { continue }
+    if way_to_win(next) is none and way_to_win(game) is not none { return next.history }
+  }
+
+  none
+}
+
+// Whether the round could be lost at this key. If so, the player types on for a while.
+fn check_loss_at(round: Round, last: Key, columns: Int) -> Bool {
+  var rng = random.new(round.number)
+  lost = keys_that_lose(edit rng, round, last) else return false
+  strays = keys("{alphabet}<<<<<<!!>>^^^^")
+  check_every_press(round, lost + rng.sample(strays, rng.below(strays.size)), columns)
+  true
+}
+
+test "each kind of losing key is shown in its place, however long its row is" {
+  last = keys("e<!>^")[each(0..5)]
+  level = Level(each(1, top_level))
+  were_lost = List.filled_by(8, number => check_loss_at(Round.new(u32(number), level), last, 80))
+  expect were_lost.has(true)
+}
+
+test "the losing key is shown in its place in any round" (
+  number: u32,
+  level: Level,
+  more_columns: u8,
+) {
+  set_time_limit(120s)
+  round = Round.new(number, level)
+  for last in keys("<!>^") { _ = check_loss_at(round, last, 80 + more_columns % 16) }
 }
 
 test "no row is marked if a win was still left" {
