@@ -17,6 +17,8 @@ None.
 11. A round in which I took a hint before it was decided never raises my level.
 12. Going back gives me the very round that I played, with the same level, stockroom, orders and keyboard.
 13. Ctrl-P never takes me to a round that I haven't played in this run.
+14. Whenever the comparison tells me a losing key, I can see that key in its place on the row marked "!".
+15. On 80 by 24, the comparison of any round that's dealt shows every press, with nothing cut.
 
 ## Other rules
 - A department is opened by a fragment that only its name has, and then Tab. So opening one costs letters too.
@@ -45,8 +47,8 @@ None.
 - Tab then swaps the known solution for "From there", which has keys that win from just before the losing key, or from where the player gave up. Its rows are the hints that would be given from there, less their Enters. Each comparison opens on the known solution, and after a win Tab does nothing.
 - Everything fits on 80 by 24, with nothing cut, for any round's number.
 - The levels have 5, 7, 8, 10 and 12 orders. The next round has the next number, and 0 follows 4294967295.
-- The comparison has a row of keys for each order. A row that's too long is starred and shows only its letters, which go on to more lines if need be. No press is ever left out. A row of "From there" is meant to be typed, so it keeps every key, on more lines if need be.
-- The comparison doesn't show the Enter that ends each filled order's row.
+- The comparison has a row of keys for each order. A row that's too long is starred, and the panel's title then has "(* shortened)". A starred row shows only its letters and the losing key, which go on to more lines if need be, without splitting a key's name. No press is ever left out. A row of "From there" is meant to be typed, so it keeps every key, on more lines if need be.
+- The comparison doesn't show the Enter that ends each filled order's row, unless it's the losing key. Then it counts toward whether the row is too long.
 - Alt and a letter are read as Esc and that letter, except for a capital O, since a terminal's codes for other keys begin that way.
 - Capitals count as their letters. Pastes are ignored, and so are the game's keys while the window is too small.
 - Nothing is saved between runs, not even which solutions were seen.

@@ -27,9 +27,9 @@ Ctrl-P drops the attempt that you're making, which doesn't count as giving up. Y
 
 A hint names an order that you can fill next and still win. If no win is left, it says so, and tells the key that lost the round. After any hint the round is marked "Hinted", even if you start again, or leave it and return.
 
-When you give up, the comparison tells that losing key too, and marks its row with "!". Tab then swaps the known solution for "From there", which has keys that win from just before the losing key, or from where you gave up if a win was still left.
+When you give up, the comparison tells that losing key too, and shows it in its place on the row marked "!". Tab then swaps the known solution for "From there", which has keys that win from just before the losing key, or from where you gave up if a win was still left.
 
-The comparison doesn't show the Enter that ends each filled order's row, so add it if you type a row back in.
+The comparison doesn't show the Enter that ends each filled order's row, unless it's the losing key, so add it if you type a row back in. A row that's too long is starred, and keeps just its letters and any losing key.
 
 Alt and a letter are read as Esc and that letter, which clears the search, closes the department and spends a press. Some terminals send that for Alt and an arrow too. Alt and a capital O is the exception, and isn't read as either key.
 
@@ -80,6 +80,6 @@ The proofs cover what the game does and decides, and not how it reads the termin
 - That Ctrl-P goes back from both the stockroom and the comparison, and the number, level and marks that are then drawn. Generated runs that go back and on are compared with a plain model.
 - That a hint has no keys that could be left out, that the rows of "From there" are the hints that you'd get, and that each comes within a second. The time is checked on one round of level 5, in the built program.
 - How hints, "Hinted", the losing key, the "!" and "From there" are drawn. The keys of hints and of "From there" are read off the screen on generated rounds and typed back in, and have to win.
-- The names, keys and counts that the comparison shows, by order and by letter, and that a long row keeps every press. They're read back off the screen on generated rounds of every level, and the solution that's shown is typed back in, and has to win.
+- The names, keys and counts that the comparison shows, by order and by letter, that a long row keeps every press, that the losing key is in its place on the row marked "!", and that it all fits on 80 by 24. They're read back off the screen on generated rounds of every level, and the solution that's shown is typed back in, and has to win.
 
 Checked each time a round is made: that a hasty player, who always takes the first of the cheapest ways to fill an order, would get stuck on it. If not, it's dealt again.

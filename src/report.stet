@@ -16,7 +16,8 @@ const frame_columns = 4
 const label_columns = 16
 
 // The keys between one fetch and the next. `order` is none for keys after the last fetch.
-data Trip { order: Text?, keys: List<Key>, has_losing_key: Bool = false }
+// `losing_at` is the losing key's position in them, or their size if it's the fetch that ends them.
+data Trip { order: Text?, keys: List<Key>, losing_at: Size? = none }
 
 spec fn Trip.with_fetch(self) -> [Key] {
   if @order is none { @keys } else { @keys + [Key.fetch] }
@@ -63,21 +64,23 @@ fn trips(start: Game, keys: [Key], losing_at: Size? = none) -> List<Trip> {
     order = game.order_in_reach()
     game.press(key) catch _ { panic("a key was refused in its replay") }
     if key is :fetch {
-      has_losing_key = losing_at is some(lost) and from <= lost <= at
-      done.push(Trip { order, keys: keys[from..at], has_losing_key })
+      done.push(Trip { order, keys: keys[from..at], losing_at: within(losing_at, from, at + 1) })
       from = at + 1
     }
   }
 
-  is_lost_late = losing_at is some(lost) and lost >= from
-  if is_lost_late or count_presses(keys[from..]) > 0 {
-    done.push(Trip { order: none, keys: keys[from..], has_losing_key: is_lost_late })
-  }
-
+  rest = Trip { order: none, keys: keys[from..], losing_at: within(losing_at, from, keys.size) }
+  if rest.losing_at is not none or count_presses(rest.keys) > 0 { done.push(rest) }
   done
 }
 
-// With 12 orders and three presses of every letter, this leaves no row to spare on 80 by 24.
+// How far a position is into `from..to`, if it's there.
+fn within(position: Size?, from: Size, to: Size) -> Size? {
+  if position is some(at) and from <= at < to { at - from } else { none }
+}
+
+// On 80 by 24, 12 orders and the keys after them leave three lines for long rows to go on to. That
+// holds any 73 presses and a losing key, and a dealt keyboard has far fewer.
 pub fn show(app: App, columns: Size) {
   proved require app.game.follows_from(app.round.start)
 
@@ -94,7 +97,7 @@ pub fn show(app: App, columns: Size) {
     align: :center,
   )
   ui.row(() => {
-    note = if played.all(trip => trip.fits(key_columns)) { "" } else { " (* letters only)" }
+    note = if played.all(trip => trip.fits(key_columns)) { "" } else { " (* shortened)" }
     ui.panel("You: {in_presses(game.presses())}{note}", width: :fill, padding: (1, 0), () => {
       for trip in played { trip_rows(trip, key_columns) }
       for at in game.room.open_orders() {
@@ -136,22 +139,50 @@ fn verdict(game: Game, known: Size, losing_key: LosingKey? = none) -> Run {
   }
 }
 
-fn Trip.fits(self, key_columns: Int) -> Bool {
-  key_names(@keys).sum(name => name.text.char_count()) <= key_columns
+// The fetch that ends a trip is left out, unless it lost the round.
+fn Trip.in_full(self) -> List<Key> {
+  if @losing_at == @keys.size { @keys + [Key.fetch] } else { @keys }
 }
 
-// There's no limit to the free keys, so a trip that doesn't fit on one row leaves them out. Its
-// presses go on as many rows as they need.
+fn Trip.shortened(self) -> List<Key> {
+  var kept = List<Key>()
+  for at, key in @in_full() {
+    if key is :letter(_) or @losing_at == at { kept.push(key) }
+  }
+
+  kept
+}
+
+fn Trip.fits(self, key_columns: Int) -> Bool { width_of(@in_full()) <= key_columns }
+
+fn width_of(keys: [Key]) -> Int { key_names(keys).sum(name => name.text.char_count()) }
+
+// Each line takes as many whole keys as it has room for.
+fn into_lines(keys: [Key], key_columns: Int) -> List<List<Key>> {
+  var lines = List<List<Key>>(), from = 0
+  for at in 1..keys.size {
+    if width_of(keys[from..=at]) > key_columns {
+      lines.push(keys[from..at])
+      from = at
+    }
+  }
+
+  lines.push(keys[from..])
+  lines
+}
+
+// There's no limit to the free keys, so a trip that doesn't fit on one line leaves out all but the
+// losing one. The rest of its keys go on as many lines as they need.
 fn trip_rows(trip: Trip, key_columns: Int) {
-  sign = if trip.has_losing_key { "!" } else if trip.order is none { " " } else { "✓" }
+  sign = if trip.losing_at is not none { "!" } else if trip.order is none { " " } else { "✓" }
   name = "{sign} {trip.order else "(nothing)"}"
   is_whole = trip.fits(key_columns)
   mark = if is_whole { "" } else { "*" }
-  shown = trip.keys.filter(key => is_whole or key is :letter(_))
+  shown = if is_whole { trip.in_full() } else { trip.shortened() }
   ui.row(() => {
     row_label(name, trip.keys, mark)
     ui.column(() => {
-      for keys in shown.chunks(key_columns) { ui.styled_text(key_names(keys), wraps: false) }
+      for keys in into_lines(shown, key_columns) { ui.styled_text(key_names(keys), wraps: false) }
     })
   })
 }

@@ -192,7 +192,7 @@ fn check_comparison(number: u32, level: Level) {
   expect read_side(screen, "Known") == known
   expect screen.contains("Presses {player.total} (known: {known.total})")
   expect shown == player
-  expect screen.contains("(* letters only)") == shown.rows.any(row => row.is_starred)
+  expect screen.contains("(* shortened)") == shown.rows.any(row => row.is_starred)
 }
 
 test "the comparison has a clumsy player's keys and counts, by order and by letter" {
@@ -225,7 +225,7 @@ test "a row keeps its free keys for as long as the window has room for them" {
   expect read_side(screen, "You").rows == [
     Row { name: "seeds", presses: 3, typed: if is_starred { "qed" } else { typed }, is_starred },
   ]
-  expect screen.contains("You: 3 presses (* letters only)") == is_starred
+  expect screen.contains("You: 3 presses (* shortened)") == is_starred
 }
 
 // The known solution, with bursts of other keys between its orders. Any of those may be held down.
@@ -271,6 +271,10 @@ test "there's room for a whole keyboard's presses, above the longest list of ord
   // The last has 42 presses, which is more than two rows hold.
   round = Round.new(u32(each(0, 1, 3697)), top_level)
   check_every_press(round, keys(alphabet.repeat(3)).flat_map(key => [key, Key.back]), 80)
+}
+
+test "a dealt keyboard has no more presses than the comparison has room for" (number: u32) {
+  expect Round.new(number, top_level).start.keyboard.presses.sum() <= 73
 }
 
 // The names in the player's rows that begin with "!".
@@ -339,6 +343,17 @@ test "the Enter that ends a row is shown if it's the losing key" {
   expect screen.contains("Lost at Enter, with 2 presses spent.") and not screen.contains("*")
   expect player_lines(screen)[0] == "! pitchfork  2  tc Enter"
   expect type_into(edit app, "\t").text().lines()[3].contains("││ ✓ stake      1  ←a  ")
+}
+
+test "a losing Enter counts toward a row's length, and its name is never split" {
+  (wasted, row, next) = each(
+    ("\x7f".repeat(12), "! pitchfork  2  ←←←←←←←←←←←←tc Enter", "✗ stove"),
+    ("\x7f".repeat(13), "! pitchfork  2* tc Enter", "✗ stove"),
+    ("bgijlmnquvwx\x1b", "! pitchfork 14* bgijlmnquvwxtc Enter", "✗ stove"),
+    ("bgijlmnquvwxy\x1b", "! pitchfork 15* bgijlmnquvwxytc", "                Enter"),
+  )
+  var app = App.new(Round.new(14, 1))
+  expect player_lines(type_into(edit app, "{wasted}tc\r\x07").text())[..2] == [row, next]
 }
 
 // Keys that leave a win until `last` is pressed, if any turn up. They follow the known solution,
