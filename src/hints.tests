@@ -80,6 +80,32 @@ test "a hint that shows no keys doesn't tell when the right one is typed" {
   expect hint_after(edit app, "{nearly_lost}{hint}n") == ""
 }
 
+// In round 10 of level 1, none of this search is of any use.
+const long_search = "qzxjvyfgwkbuhmdpcnlrsion"
+
+test "a hint clears a whole search with one Esc" {
+  var app = App.new(Round.new(10, 1))
+  expect hint_after(edit app, "{long_search}{hint}{hint}") == "Hint: stake: Esc ta Enter"
+  expect hint_after(edit app, "\x1b") == "Hint: stake: ta Enter"
+}
+
+test "so does \"From there\"" {
+  var app = App.new(Round.new(10, 1))
+  lines = screen_after(edit app, "{long_search}{hint}{hint}{give_up}\t").lines()
+  expect lines[3].contains("││ ✓ stake      2  Esc ta  ") and lines[4].contains("││ ✓ ")
+}
+
+test "Backspaces stay for one letter, for part of a search and in a department" {
+  (number, typed, shown) = each(
+    (10, "qz", "Hint: mower: Esc mo Enter"),
+    (10, "q", "Hint: mower: ←mo Enter"),
+    (10, "tqz", "Hint: stake: ←←a Enter"),
+    (7, "a\tb\rmp\rqz", "Hint: map: ←←ap Enter"),
+  )
+  var app = App.new(Round.new(u32(number), 1))
+  expect hint_after(edit app, "{typed}{hint}{hint}") == shown
+}
+
 // Asks twice for each order, and types the keys that are shown, one at a time.
 fn follow_hints(edit app: App) {
   for _ in copy app.game.room.open_orders() {
