@@ -2,7 +2,9 @@
 import random
 import ./app { App }
 import ./round { Level, top_level }
+import ./routes { routes_to }
 import ./samples { keys, terminal_bytes, type_into }
+import ./wins { way_to_win }
 
 const hint = "\x14"
 const restart = "\x12"
@@ -128,6 +130,54 @@ fn follow_hints(edit app: App) {
 fn shorthand(shown: Str) -> Text {
   words = shown.replace("Enter", "!").replace("Tab", ">").replace("Esc", "^")
   words.replace("←", "<").replace(" ", "")
+}
+
+fn leaves_a_win(start: Game, route: [Key]) -> Bool {
+  var game = copy start
+  game.press_all(route)
+  way_to_win(game) is not none
+}
+
+// The first of the routes with the fewest keys that leaves a win. If its Backspaces would empty a
+// search of two or more letters in the list of everything, one Esc takes their place.
+fn expected_hint(game: Game) -> Fetch? {
+  orders = game.room.open_orders()
+  routes = orders.flat_map(order => routes_to(game, order).map(route => (order, route)))
+  shortest_first = routes.sorted_by(((_, route)) => route.size)
+  (order, route) = try shortest_first.first_where(((_, route)) => leaves_a_win(game, route))
+  erased = route.count(key => key is :erase)
+  if game.listing is :everything and erased >= 2 and erased == game.search.size {
+    Fetch { order, keys: [Key.back] + route.filter(key => key is not :erase) }
+  } else {
+    Fetch { order, keys: route }
+  }
+}
+
+// Checks the hint on the screen, and the first row of "From there", if a win is left.
+fn check_next_keys(start: App) {
+  expected = expected_hint(start.game) else return
+  var app = copy start
+  prefix = "Hint: {app.game.room.items[expected.order].name}: "
+  shown = hint_after(edit app, "{hint}{hint}")
+  expect shown.starts_with(prefix) and keys(shorthand(shown[prefix.size..])) == expected.keys
+
+  _ = screen_after(edit app, give_up)
+  expect app.hindsight?.way.first() == expected
+}
+
+test "one Esc stands for the Backspaces just where it should" (number: u32, level: Level) {
+  set_time_limit(120s)
+  var app = App.new(Round.new(number, level)), rng = random.new(number)
+  solution = copy app.round.solution
+  _ = screen_after(edit app, terminal_bytes(solution[..rng.below(solution.size)]))
+  if rng.below(2) == 0 { _ = screen_after(edit app, "\x1b") }
+
+  // The known solution can do without these letters.
+  strays = keys("abcdefghijklmnopqrstuvwxyz").filter(key => not solution.has(key))
+  for key in rng.sample(strays, 3) {
+    _ = screen_after(edit app, terminal_bytes([key]))
+    check_next_keys(app)
+  }
 }
 
 test "hints in practice don't take back a level, and Ctrl-T does nothing in the comparison" {
