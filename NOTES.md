@@ -40,6 +40,7 @@ None.
 - The comparison's bottom row says where Space leads, as in "Space next round (level 2)". The help says that only a win before the solution is seen goes up a level, and what a hint costs.
 - A win is left if any keys at all, from the present search, open list and keyboard, would fill every remaining order. An attempt's losing key is the first after which none is left. It's told as "Lost at C, with 8 presses spent.", counting the presses up to and including that key.
 - Ctrl-T asks for a hint, in the stockroom alone, and changes nothing in the game. The hint names an order that can be filled next with a win still left, or says that no win is left and tells the losing key. Ctrl-T again gives that order's keys, with none that could be left out, and a third changes nothing. The same attempt always gets the same hint.
+- In the list of everything, a hint or a row of "From there" that would erase all of a search of two or more letters has one Esc in place of those Backspaces. That has no effect on which order and other keys are chosen. Backspaces stay for one letter, where part of the search is kept, and while a department is open.
 - Typing the next of a hint's keys takes it off the front, and its Enter clears the hint. Any other key that the game accepts clears it too, as does starting again or going back. So a hint that shows no keys is cleared by every accepted key. Refused keys, arrows and the help leave it.
 - A hint has its own row. Without Ctrl-T, the stockroom doesn't tell whether a win is left, beyond the stuck notice.
 - Any hint, even that no win is left, marks the round "Hinted" in the stockroom and the comparison, and neither starting again nor leaving the round undoes that. A practice attempt may take hints, and shows only "Practice". Each new round begins unhinted.

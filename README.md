@@ -78,7 +78,7 @@ The proofs cover what the game does and decides, and not how it reads the termin
 - All that's drawn, including the words for a refusal, and that the notice shows when the game is stuck. The board is read back off the screen after each key, on generated rounds.
 - That "Practice" shows on just the practice attempts, and that the level on the comparison's bottom row is the one that Space gives. Both are read off the screen over generated runs of wins, losses and replays.
 - That Ctrl-P goes back from both the stockroom and the comparison, and the number, level and marks that are then drawn. Generated runs that go back and on are compared with a plain model.
-- That a hint has no keys that could be left out, that the rows of "From there" are the hints that you'd get, and that each comes within a second. The time is checked on one round of level 5, in the built program.
+- That a hint has no keys that could be left out, that it has one Esc in place of Backspaces for a whole search of two or more letters in the list of everything, that the rows of "From there" are the hints that you'd get, and that each comes within a second. The time is checked on one round of level 5, in the built program.
 - How hints, "Hinted", the losing key, the "!" and "From there" are drawn. The keys of hints and of "From there" are read off the screen on generated rounds and typed back in, and have to win.
 - The names, keys and counts that the comparison shows, by order and by letter, that a long row keeps every press, that the losing key is in its place on the row marked "!", and that it all fits on 80 by 24. They're read back off the screen on generated rounds of every level, and the solution that's shown is typed back in, and has to win.
 

@@ -467,7 +467,8 @@ test "\"From there\" wins after any attempt" (number: u32, level: Level, is_fran
 }
 
 test "a long row of \"From there\" keeps every key" {
-  before = "s\tm\rpi\r\x1bed\rhe\rbcfgjklnoqruvwxyzeds"
+  // The search's first letter is kept, so the rest need Backspaces.
+  before = "s\tm\rpi\r\x1bed\rhe\rtbcfgjklnoqruvwxyzeds"
   var app = App.new(Round.new(1, 1))
   rows = from_there(edit app, before)
   expect rows.size == 1 and rows[0].typed.size > 20

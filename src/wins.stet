@@ -28,8 +28,8 @@ pub spec fn is_way_to_win(game: Game, way: [Fetch]) -> Bool {
   fill_every_order(game.state(), way) and game.wins_with(all_keys(way))
 }
 
-// Each fetch has the fewest keys of any that would still leave a win. So the rest of an answer is
-// also the answer for the game that its first fetch leads to.
+// Each fetch is made from the route with the fewest keys that would still leave a win. So the rest
+// of an answer is also the answer for the game that its first fetch leads to.
 pub fn way_to_win(game: Game) -> List<Fetch>? {
   claim if result is some(way) { is_way_to_win(game, way) }
   claim if result is none { not game.is_win_left() }
@@ -49,10 +49,12 @@ pub fn way_to_win(game: Game) -> List<Fetch>? {
       continue
     }
 
+    keys = clearing_at_once(game, fetch.keys)
     var next = copy game
-    follow(edit next, fetch.keys)
+    follow(edit next, keys)
     proof wins_carry_over(game, fetch.keys, next)
-    if way_to_win(next) is some(rest) { return [fetch] + rest }
+    proof wins_carry_over(game, keys, next)
+    if way_to_win(next) is some(rest) { return [Fetch { order: fetch.order, keys }] + rest }
   }
 
   none
@@ -97,6 +99,26 @@ fn next_fetches(game: Game) -> List<Fetch> {
 fn drops_search(keys: [Key], search: [u8]) -> Bool {
   claim if result { is_dropping(keys, search) }
 
-  keys.first() == :back
-    or keys.size >= search.size and keys[..search.size].all(key => key is :erase)
+  keys.first() == :back or erases_search(keys, search)
+}
+
+fn erases_search(keys: [Key], search: [u8]) -> Bool {
+  keys.size >= search.size and keys[..search.size].all(key => key is :erase)
+}
+
+// Has one back key in place of several that erase the whole search, unless that would close a
+// department. It comes after the routes are sorted, so that it doesn't change which one is chosen.
+fn clearing_at_once(game: Game, keys: [Key]) -> List<Key> {
+  claim game.state().after_all(result) == game.state().after_all(keys)
+  claim every letter: Letter { presses_of(letter, result) == presses_of(letter, keys) }
+
+  size = game.search.size
+  if game.listing is not :everything or size < 2 or not erases_search(keys, game.search) {
+    return keys
+  }
+
+  proof erasing_all(game.state(), keys[..size])
+  proof in_two_parts(game.state(), keys[..size], keys[size..])
+  proof in_two_parts(game.state(), [Key.back], keys[size..])
+  [Key.back] + keys[size..]
 }
