@@ -51,5 +51,6 @@ None.
 - The comparison has a row of keys for each order. A row that's too long is starred, and the panel's title then has "(* shortened)". A starred row shows only its letters and the losing key, which go on to more lines if need be, without splitting a key's name. No press is ever left out. A row of "From there" is meant to be typed, so it keeps every key, on more lines if need be.
 - The comparison doesn't show the Enter that ends each filled order's row, unless it's the losing key. Then it counts toward whether the row is too long.
 - Alt and a letter are read as Esc and that letter, except for a capital O, since a terminal's codes for other keys begin that way.
+- The parts of a key's code that arrive well apart count as separate keys. The game doesn't guess that they belong together, or make Esc any slower to find out.
 - Capitals count as their letters. Pastes are ignored, and so are the game's keys while the window is too small.
 - Nothing is saved between runs, not even which solutions were seen.

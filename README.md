@@ -33,6 +33,8 @@ The comparison doesn't show the Enter that ends each filled order's row, unless 
 
 Alt and a letter are read as Esc and that letter, which clears the search, closes the department and spends a press. Some terminals send that for Alt and an arrow too. Alt and a capital O is the exception, and isn't read as either key.
 
+The parts of a key's code that arrive well apart, as they may on a slow connection, count as separate keys. So Left, with 80 ms between its parts, can be read as Esc and a D, which closes the department, spends a press and may lose the round. The game can't tell that from keys that you typed. Ctrl-R gets the round back, at no cost in level.
+
 ## An example
 
 `tmp/main 1`, and then Space, brings up this round:
@@ -74,7 +76,7 @@ Proved, for every round and any keys:
 
 The proofs cover what the game does and decides, and not how it reads the terminal's keys or draws the screen. These are only tested:
 - That making a round finishes. It deals again until a deal will do, and nothing proves that one comes. Also that a round has its level's number of orders, that some rounds have all of their level's spare presses, and that a number brings its round back. 42 rounds of each level are compared with a recorded digest.
-- Which action each of the terminal's keys stands for, on each screen, such as that Ctrl-R starts a new attempt, and doesn't forget the round's hint or result. This is tried on generated bursts of keys.
+- Which action each of the terminal's keys stands for, on each screen, such as that Ctrl-R starts a new attempt, and doesn't forget the round's hint or result. This is tried on generated bursts of keys, and on an arrow whose code arrives in two parts.
 - All that's drawn, including the words for a refusal, and that the notice shows when the game is stuck. The board is read back off the screen after each key, on generated rounds.
 - That "Practice" shows on just the practice attempts, and that the level on the comparison's bottom row is the one that Space gives. Both are read off the screen over generated runs of wins, losses and replays.
 - That Ctrl-P goes back from both the stockroom and the comparison, and the number, level and marks that are then drawn. Generated runs that go back and on are compared with a plain model.

@@ -2,6 +2,8 @@
 import sockets { FakeSignals }
 import system { FakeEnv, FakeLog, FakeStdin, FakeStdout }
 import unix { FakeTerminal }
+import extra/tui
+import ./samples { terminal_bytes }
 
 with Env = FakeEnv.new(),
   Log = FakeLog.new(),
@@ -57,4 +59,40 @@ test "Esc and a quick letter are two keys" {
   Stdin.after(1s, " s\t\x1bed\r")
   Stdin.after(2s, "\x11")
   expect main() == 0 and Stdout.out.contains("Fetched the seeds.")
+}
+
+// In round 7 of level 1, this leaves CAMPING open.
+const in_camping = " a\tb\rmp\r"
+
+// Runs the program for five seconds, and gives the last screen that it drew.
+fn last_screen() -> Text {
+  Stdin.after(5s, "\x11")
+  expect main() == 0
+  var screen = tui.Pane.new(80, 24, 0)
+  (drawn, _) = Stdout.out.cut_bytes("\x1b[?1049l")  // This puts the shell's screen back.
+  _ = screen.push(drawn)
+  screen.frame(0).text()
+}
+
+test "the parts of a key's code count as separate keys if they arrive well apart" {
+  run_as_written()
+  (first, gap, second, search, presses) = each(
+    ("\x1b", 30ms, "[D", "CAMPING: █", 4),
+    ("\x1b", 80ms, "[D", "everything: d█", 5),
+    ("\x1b[", 80ms, "D", "CAMPING: d█", 5),
+  )
+  Env.arguments = ["7"]
+  Stdin.after(1s, "{in_camping}{first}")
+  Stdin.after(1s + gap, second)
+  screen = last_screen()
+  expect screen.contains("Search {search}") and screen.contains("Presses {presses} ")
+}
+
+test "after an arrow that arrived in parts, Ctrl-R gets the round back at no cost in level" {
+  run_as_written()
+  Env.arguments = ["7"]
+  Stdin.after(1s, "{in_camping}\x1b")
+  Stdin.after(1s + 80ms, "[D")
+  Stdin.after(2s, "\x12{terminal_bytes(Round.new(7, 1).solution)}")
+  expect last_screen().contains("next round (level 2)")
 }
