@@ -1,20 +1,12 @@
 // Practice, hints, going back and the next level, as a player sees them. These tests type keys into
 // the real view.
+import /test/codes { esc, give_up, go_back, hint, restart, right_arrow }
 import ./round { Level }
-import ./samples { terminal_bytes, type_into }
-
-const restart = "\x12"
-const give_up = "\x07"
-const hint = "\x14"
-const go_back = "\x10"
+import ./typing { new_run, screen_after, terminal_bytes, type_into }
 
 // These win rounds 1 and 2 of level 1.
-const win = "s\tm\rpi\r\x1bed\rhe\rta\r"
+const win = "s\tm\rpi\r{esc}ed\rhe\rta\r"
 const second_win = "ten\rhe\rcl\rs\tm\rpl\r"
-
-fn first_round() -> App { App.new(Round.new(1, 1)) }
-
-fn screen_after(edit app: App, typed: Str) -> Text { type_into(edit app, typed).text() }
 
 fn check_promise(edit app: App, level: Int) {
   bottom_row = screen_after(edit app, "").lines()[23]
@@ -31,49 +23,49 @@ fn check_space_gives(edit app: App, number: Int, level: Int) {
 }
 
 test "a win goes up a level" {
-  var app = first_round()
+  var app = new_run(1)
   expect not screen_after(edit app, win).contains("Practice")
   check_space_gives(edit app, number: 2, level: 2)
 }
 
 test "a level that was won is kept after a replay is given up" {
-  var app = first_round()
+  var app = new_run(1)
   expect screen_after(edit app, win + restart).contains("Practice")
   expect screen_after(edit app, give_up).contains(each("You: 0 presses", "Practice"))
   check_space_gives(edit app, number: 2, level: 2)
 }
 
 test "copying the solution wins no level" {
-  var app = first_round()
+  var app = new_run(1)
   expect screen_after(edit app, give_up + restart + win)
     .contains(each("You: 10 presses", "Practice"))
   check_space_gives(edit app, number: 2, level: 1)
 }
 
 test "starting again from the stockroom doesn't end an attempt" {
-  var app = first_round()
+  var app = new_run(1)
   expect not screen_after(edit app, "th\r{restart}").contains("Practice")
-  _ = screen_after(edit app, win)
+  _ = type_into(edit app, win)
   check_space_gives(edit app, number: 2, level: 2)
 }
 
 test "practice outlasts the help and starting again, but not the round" {
-  var app = first_round()
+  var app = new_run(1)
   expect screen_after(edit app, "{give_up}{restart}? {restart}").contains("Practice")
-  _ = screen_after(edit app, win)
+  _ = type_into(edit app, win)
   check_space_gives(edit app, number: 2, level: 1)
-  _ = screen_after(edit app, second_win)
+  _ = type_into(edit app, second_win)
   check_space_gives(edit app, number: 3, level: 2)
 }
 
 test "a win counts for its own round alone" {
-  var app = first_round()
-  _ = screen_after(edit app, "{win} {give_up}")
+  var app = new_run(1)
+  _ = type_into(edit app, "{win} {give_up}")
   check_space_gives(edit app, number: 3, level: 2)
 }
 
 test "practice fits on 80 by 24 in the round with the longest number" {
-  var app = App.new(Round.new(4294967295, 5))
+  var app = new_run(4294967295, 5)
   expect screen_after(edit app, give_up + restart)
     .contains(each("Practice", "Round 4294967295 ", "Presses 0 (known: 25)"))
 
@@ -102,7 +94,7 @@ fn play(edit app: App, attempt: Attempt, is_practice: Bool) {
     typed = match dither {
       :nearly_win => solution.trim_suffix("\r")
       :read_help => "? "
-      :press_arrow => "\x1b[C"
+      :press_arrow => right_arrow
       :take_hint => hint
     }
 
@@ -122,7 +114,7 @@ test "the first attempt to end decides the next level, whatever follows it" (
   rounds: Rounds,
 ) {
   set_time_limit(120s)
-  var app = App.new(Round.new(first_number, first_level))
+  var app = new_run(first_number, first_level)
   var number = first_number, level: Int = first_level
   for attempts in rounds {
     if attempts[0].is_win and not attempts[0].dithers.has(:take_hint) and level < 5 { level += 1 }
@@ -138,7 +130,7 @@ test "the first attempt to end decides the next level, whatever follows it" (
 }
 
 test "Ctrl-P opens the round before, at the level at which it was played" {
-  var app = first_round()
+  var app = new_run(1)
   expect screen_after(edit app, "{win} ").contains("Level 2/5   Round 2 ")
   screen = screen_after(edit app, go_back)
   expect screen.contains("Level 1/5   Round 1 ") and screen.contains("Presses 0 (known: 10)")
@@ -150,7 +142,7 @@ test "Ctrl-P opens the round before, at the level at which it was played" {
 }
 
 test "Ctrl-P goes back as far as the round that the run began with" {
-  var app = App.new(Round.new(3, 4))
+  var app = new_run(3, 4)
   expect screen_after(edit app, "{give_up} {give_up} ").contains("Level 4/5   Round 5 ")
   expect screen_after(edit app, go_back).contains("Level 4/5   Round 4 ")
   screen = screen_after(edit app, go_back)
@@ -158,29 +150,29 @@ test "Ctrl-P goes back as far as the round that the run began with" {
 }
 
 test "Ctrl-P drops the attempt, and leaves no search, hint or message" {
-  var app = App.new(Round.new(6, 1))
+  var app = new_run(6)
   left = screen_after(edit app, "{give_up} a\tb\rm")
   expect left.contains("Round 7 ")
     and left.contains("Search CAMPING")
     and left.contains("Presses 3 ")
-  screen = screen_after(edit app, each("", hint, "\x1b[C") + go_back)
+  screen = screen_after(edit app, each("", hint, right_arrow) + go_back)
   expect screen.contains("Round 6 ") and screen.contains("Presses 0 (known: 9)")
   expect screen.contains("5 to fill") and screen.contains("Search everything: █")
   expect not screen.contains("Hint") and screen.contains("Type any part of a name.")
 }
 
 test "Ctrl-P does nothing at all in the run's first round" {
-  var app = App.new(Round.new(3, 1))
+  var app = new_run(3)
   screen = screen_after(edit app, "ol\rma\rut\rr")
   expect screen.contains("Presses 7 ") and screen.contains("Search everything: r█")
-  _ = screen_after(edit app, each("", hint, "\x1b[C", give_up, "{give_up}\t"))
+  _ = type_into(edit app, each("", hint, right_arrow, give_up, "{give_up}\t"))
   before = copy app
-  _ = screen_after(edit app, go_back)
+  _ = type_into(edit app, go_back)
   expect app == before
 }
 
 test "Ctrl-P works on the comparison, and goes from round 0 to the last number" {
-  var app = App.new(Round.new(4294967295, 1))
+  var app = new_run(4294967295)
   expect screen_after(edit app, "{give_up} ").contains("Round 0 ")
   expect screen_after(edit app, give_up).contains("went unfilled")
   expect screen_after(edit app, go_back)
@@ -188,32 +180,32 @@ test "Ctrl-P works on the comparison, and goes from round 0 to the last number" 
 }
 
 test "Ctrl-P does nothing in a window that's too small" {
-  var app = first_round()
-  _ = screen_after(edit app, "{give_up} ")
+  var app = new_run(1)
+  _ = type_into(edit app, "{give_up} ")
   _ = type_into(edit app, go_back, (79, 24))
   expect app.round.number == 2
 }
 
 test "a round that's gone back to is practice, which neither wins a level nor loses one" {
   (first, second, level) = each((give_up, win, 1), (win, give_up, 2))
-  var app = first_round()
+  var app = new_run(1)
   expect screen_after(edit app, "{first} {go_back}").contains("Stockroom (Practice)")
   expect screen_after(edit app, second).contains("Practice: ")
   check_space_gives(edit app, number: 2, level)
 }
 
 test "a round that was left by Ctrl-P opens at its start, and can still win a level" {
-  var app = first_round()
+  var app = new_run(1)
   start = screen_after(edit app, "{give_up} ")
   expect screen_after(edit app, "ten\rh{go_back}{give_up} ") == start
-  _ = screen_after(edit app, second_win)
+  _ = type_into(edit app, second_win)
   check_space_gives(edit app, number: 3, level: 2)
 }
 
 test "going back and on again forgets neither a hint nor a solution that was shown" {
   (typed, mark, level) =
     each((hint, "Hinted", 1), (give_up, "Practice", 1), (second_win, "Practice", 2))
-  var app = first_round()
+  var app = new_run(1)
   screen = screen_after(edit app, "{give_up} {typed}{go_back}{give_up} ")
   expect screen.contains("Round 2 ") and screen.contains("Stockroom ({mark})")
   expect screen_after(edit app, second_win).contains("All orders filled")

@@ -1,6 +1,7 @@
 import random
 import ./round { Level, Round, top_level }
-import ./samples { keys, terminal_bytes, type_into }
+import ./samples { keys }
+import ./typing { new_run, terminal_bytes, type_into }
 
 // The words in one of the two panels, a row at a time.
 fn panel_rows(screen: Str, panel: Size) -> List<Text> {
@@ -84,7 +85,7 @@ fn check_board(frame: tui.Frame, app: App) {
 
 // Plays all but the end of the known solution, and then some keys at random.
 fn check_after_each_key(number: u32, level: Level) {
-  var rng = random.new(number), app = App.new(Round.new(number, level))
+  var rng = random.new(number), app = new_run(number, level)
   var pressed = copy app.round.solution[..app.round.solution.size - 1]
   options = keys("abcdefghijklmnopqrstuvwxyz<<<<<<>>^^^^")
   for _ in 0..10 { pressed.push(options[rng.below(options.size)]) }

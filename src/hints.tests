@@ -1,19 +1,15 @@
 // Hints, as a player sees them. These tests type keys into the real view.
 import random
+import /test/codes { backspace, esc, give_up, hint, restart, up_arrow }
 import ./app { App }
 import ./round { Level, top_level }
 import ./routes { routes_to }
-import ./samples { keys, terminal_bytes, type_into }
+import ./samples { keys }
+import ./typing { new_run, screen_after, terminal_bytes, type_into }
 import ./wins { way_to_win }
-
-const hint = "\x14"
-const restart = "\x12"
-const give_up = "\x07"
 
 // In round 3 of level 1, these leave just one way to go on.
 const nearly_lost = "ol\rma\rut\rr"
-
-fn screen_after(edit app: App, typed: Str) -> Text { type_into(edit app, typed).text() }
 
 // The hint's row, or "" if there's none.
 fn hint_after(edit app: App, typed: Str) -> Text {
@@ -23,7 +19,7 @@ fn hint_after(edit app: App, typed: Str) -> Text {
 }
 
 test "a hint names an order and then its keys, and costs the level but no press" {
-  var app = App.new(Round.new(3, 1))
+  var app = new_run(3)
   expect not screen_after(edit app, nearly_lost).contains("Hint")
   before = copy app.game
   expect hint_after(edit app, hint) == "Hint: fetch the lantern next." and app.game == before
@@ -40,7 +36,7 @@ test "a hint names an order and then its keys, and costs the level but no press"
 }
 
 test "a hint that no win is left shows beside the stuck notice, and outlasts starting again" {
-  var app = App.new(Round.new(3, 1))
+  var app = new_run(3)
   expect hint_after(edit app, "{nearly_lost}c\r{hint}{each("", hint)}")
     == "Hint: no win is left. Lost at C, with 8 presses spent."
   expect screen_after(edit app, "").contains("No order can be reached now.")
@@ -51,7 +47,7 @@ test "a hint that no win is left shows beside the stuck notice, and outlasts sta
 }
 
 test "a hint can tell that a round is lost long before it's stuck" {
-  var app = App.new(Round.new(5, 1))
+  var app = new_run(5)
   expect hint_after(edit app, "e{hint}") == "Hint: no win is left. Lost at E, with 1 press spent."
   expect not screen_after(edit app, "").contains("No order can be reached")
   expect hint_after(edit app, "s") == ""
@@ -63,22 +59,22 @@ test "refused keys, arrows and the help leave a hint, and its row hides no messa
   (typed, message) = each(
     ("r", "The R key is worn out."),
     ("\r", "More than one item matches."),
-    ("\x1b[A", "The arrow keys died"),
+    (up_arrow, "The arrow keys died"),
     ("?n{hint} ", "Tab opens LAUNDRY."),
   )
-  var app = App.new(Round.new(3, 1))
+  var app = new_run(3)
   shown = hint_after(edit app, "{nearly_lost}{hint}{each("", hint)}")
   expect hint_after(edit app, typed) == shown and screen_after(edit app, "").contains(message)
 }
 
 test "any other key that the game accepts clears a hint" {
-  var app = App.new(Round.new(3, 1))
-  _ = screen_after(edit app, "{nearly_lost}{hint}{each("", hint)}")
-  expect hint_after(edit app, each("z", "\x7f", "\t", "\x1b", restart)) == ""
+  var app = new_run(3)
+  _ = type_into(edit app, "{nearly_lost}{hint}{each("", hint)}")
+  expect hint_after(edit app, each("z", backspace, "\t", esc, restart)) == ""
 }
 
 test "a hint that shows no keys doesn't tell when the right one is typed" {
-  var app = App.new(Round.new(3, 1))
+  var app = new_run(3)
   expect hint_after(edit app, "{nearly_lost}{hint}n") == ""
 }
 
@@ -86,13 +82,13 @@ test "a hint that shows no keys doesn't tell when the right one is typed" {
 const long_search = "qzxjvyfgwkbuhmdpcnlrsion"
 
 test "a hint clears a whole search with one Esc" {
-  var app = App.new(Round.new(10, 1))
+  var app = new_run(10)
   expect hint_after(edit app, "{long_search}{hint}{hint}") == "Hint: stake: Esc ta Enter"
-  expect hint_after(edit app, "\x1b") == "Hint: stake: ta Enter"
+  expect hint_after(edit app, esc) == "Hint: stake: ta Enter"
 }
 
 test "so does \"From there\"" {
-  var app = App.new(Round.new(10, 1))
+  var app = new_run(10)
   lines = screen_after(edit app, "{long_search}{hint}{hint}{give_up}\t").lines()
   expect lines[3].contains("││ ✓ stake      2  Esc ta  ") and lines[4].contains("││ ✓ ")
 }
@@ -104,7 +100,7 @@ test "Backspaces stay for one letter, for part of a search and in a department" 
     (10, "tqz", "Hint: stake: ←←a Enter"),
     (7, "a\tb\rmp\rqz", "Hint: map: ←←ap Enter"),
   )
-  var app = App.new(Round.new(u32(number), 1))
+  var app = new_run(u32(number))
   expect hint_after(edit app, "{typed}{hint}{hint}") == shown
 }
 
@@ -161,30 +157,30 @@ fn check_next_keys(start: App) {
   shown = hint_after(edit app, "{hint}{hint}")
   expect shown.starts_with(prefix) and keys(shorthand(shown[prefix.size..])) == expected.keys
 
-  _ = screen_after(edit app, give_up)
+  _ = type_into(edit app, give_up)
   expect app.hindsight?.way.first() == expected
 }
 
 test "one Esc stands for the Backspaces just where it should" (number: u32, level: Level) {
   set_time_limit(120s)
-  var app = App.new(Round.new(number, level)), rng = random.new(number)
+  var app = new_run(number, level), rng = random.new(number)
   solution = copy app.round.solution
-  _ = screen_after(edit app, terminal_bytes(solution[..rng.below(solution.size)]))
-  if rng.below(2) == 0 { _ = screen_after(edit app, "\x1b") }
+  _ = type_into(edit app, terminal_bytes(solution[..rng.below(solution.size)]))
+  if rng.below(2) == 0 { _ = type_into(edit app, esc) }
 
   // The known solution can do without these letters.
   strays = keys("abcdefghijklmnopqrstuvwxyz").filter(key => not solution.has(key))
   for key in rng.sample(strays, 3) {
-    _ = screen_after(edit app, terminal_bytes([key]))
+    _ = type_into(edit app, terminal_bytes([key]))
     check_next_keys(app)
   }
 }
 
 test "hints in practice don't take back a level, and Ctrl-T does nothing in the comparison" {
-  var app = App.new(Round.new(1, 1))
-  won = screen_after(edit app, "s\tm\rpi\r\x1bed\rhe\rta\r")
+  var app = new_run(1)
+  won = screen_after(edit app, "s\tm\rpi\r{esc}ed\rhe\rta\r")
   expect screen_after(edit app, "\t{hint}") == won
-  expect not screen_after(edit app, "{restart}").contains("Hint")
+  expect not screen_after(edit app, restart).contains("Hint")
   follow_hints(edit app)
 
   comparison = screen_after(edit app, "")
@@ -193,31 +189,31 @@ test "hints in practice don't take back a level, and Ctrl-T does nothing in the 
 }
 
 test "Ctrl-T does nothing in the help, or in a window that's too small" {
-  var app = App.new(Round.new(1, 1))
+  var app = new_run(1)
   _ = type_into(edit app, hint, (79, 24))
   expect not screen_after(edit app, "?{hint} ").contains("Hint")
 }
 
 test "following the hints wins from wherever a win is left" (number: u32, level: Level) {
   set_time_limit(120s)
-  var app = App.new(Round.new(number, level)), rng = random.new(number)
+  var app = new_run(number, level), rng = random.new(number)
   solution = copy app.round.solution
   strays = keys("abcdefghijklmnopqrstuvwxyz<>^")
   pressed = solution[..rng.below(solution.size)] + rng.sample(strays, rng.below(4))
-  _ = screen_after(edit app, terminal_bytes(pressed))
+  _ = type_into(edit app, terminal_bytes(pressed))
 
   var asker = copy app
   if hint_after(edit asker, hint).contains("no win is left") {
     history = copy app.game.history
     :lost(losing) = asker.hint else panic("it has no losing key")
-    _ = screen_after(edit app, "{restart}{terminal_bytes(history[..losing.at])}")
+    _ = type_into(edit app, "{restart}{terminal_bytes(history[..losing.at])}")
   }
 
   follow_hints(edit app)
 }
 
 test "the help and the bottom row list Ctrl-T, and the help says what it costs" {
-  var app = App.new(Round.new(u32.max_value(), top_level))
+  var app = new_run(u32.max_value(), top_level)
   expect screen_after(edit app, "{hint}{hint}").lines()[23].trim()
     == "Enter fetch Tab open Esc back ^T hint ^R restart ^G give up ^Q quit ? help"
   expect hint_after(edit app, "").ends_with(" Enter")

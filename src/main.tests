@@ -3,7 +3,8 @@ import sockets { FakeSignals }
 import system { FakeEnv, FakeLog, FakeStdin, FakeStdout }
 import unix { FakeTerminal }
 import extra/tui
-import ./samples { terminal_bytes }
+import /test/codes { ctrl_c, esc, quit, restart }
+import ./typing { terminal_bytes }
 
 with Env = FakeEnv.new(),
   Log = FakeLog.new(),
@@ -16,14 +17,14 @@ test "Ctrl-Q quits, and the terminal is put back" {
   // If the key were lost, the program would rightly keep running.
   run_as_written()
   Stdin.after(1s, " ")
-  Stdin.after(2s, "\x11")
+  Stdin.after(2s, quit)
   expect main() == 0 and Terminal.mode is :normal
   expect Stdout.out.contains("Orders")
 }
 
 test "Ctrl-C isn't a success" {
   run_as_written()
-  Stdin.after(1s, "\x03")
+  Stdin.after(1s, ctrl_c)
   expect main() == 130
 }
 
@@ -42,7 +43,7 @@ test "it says so if there's no terminal" {
 test "the command line chooses the round and the level" {
   run_as_written()
   Env.arguments = ["4294967295", "--level", "5"]
-  Stdin.after(1s, "\x11")
+  Stdin.after(1s, quit)
   expect main() == 0
   expect Stdout.out.contains("Round 4294967295") and Stdout.out.contains("Level 5/5")
 }
@@ -56,8 +57,8 @@ test "a round or a level that's out of range is refused" {
 test "Esc and a quick letter are two keys" {
   run_as_written()
   Env.arguments = ["1"]
-  Stdin.after(1s, " s\t\x1bed\r")
-  Stdin.after(2s, "\x11")
+  Stdin.after(1s, " s\t{esc}ed\r")
+  Stdin.after(2s, quit)
   expect main() == 0 and Stdout.out.contains("Fetched the seeds.")
 }
 
@@ -66,7 +67,7 @@ const in_camping = " a\tb\rmp\r"
 
 // Runs the program for five seconds, and gives the last screen that it drew.
 fn last_screen() -> Text {
-  Stdin.after(5s, "\x11")
+  Stdin.after(5s, quit)
   expect main() == 0
   var screen = tui.Pane.new(80, 24, 0)
   (drawn, _) = Stdout.out.cut_bytes("\x1b[?1049l")  // This puts the shell's screen back.
@@ -77,9 +78,9 @@ fn last_screen() -> Text {
 test "the parts of a key's code count as separate keys if they arrive well apart" {
   run_as_written()
   (first, gap, second, search, presses) = each(
-    ("\x1b", 30ms, "[D", "CAMPING: █", 4),
-    ("\x1b", 80ms, "[D", "everything: d█", 5),
-    ("\x1b[", 80ms, "D", "CAMPING: d█", 5),
+    (esc, 30ms, "[D", "CAMPING: █", 4),
+    (esc, 80ms, "[D", "everything: d█", 5),
+    ("{esc}[", 80ms, "D", "CAMPING: d█", 5),
   )
   Env.arguments = ["7"]
   Stdin.after(1s, "{in_camping}{first}")
@@ -91,8 +92,8 @@ test "the parts of a key's code count as separate keys if they arrive well apart
 test "after an arrow that arrived in parts, Ctrl-R gets the round back at no cost in level" {
   run_as_written()
   Env.arguments = ["7"]
-  Stdin.after(1s, "{in_camping}\x1b")
+  Stdin.after(1s, "{in_camping}{esc}")
   Stdin.after(1s + 80ms, "[D")
-  Stdin.after(2s, "\x12{terminal_bytes(Round.new(7, 1).solution)}")
+  Stdin.after(2s, "{restart}{terminal_bytes(Round.new(7, 1).solution)}")
   expect last_screen().contains("next round (level 2)")
 }

@@ -1,8 +1,10 @@
 import random
+import /test/codes { backspace, esc, give_up, restart }
 import ./app { App }
 import ./round { Level, Round, top_level }
 import ./routes { routes_to }
-import ./samples { keys, small_game, terminal_bytes, type_into }
+import ./samples { keys, small_game }
+import ./typing { new_run, screen_after, terminal_bytes, type_into }
 import ./wins { way_to_win }
 
 test "each press is put down to the order that it came before, or else to nothing" {
@@ -28,10 +30,10 @@ test "giving up early doesn't beat the known solution" {
 test "a practice attempt's comparison differs by just that word" {
   round = Round.new(3697, top_level)
   pressed = each(round.solution, keys(alphabet.repeat(3)).flat_map(key => [key, Key.back]))
-  typed = "{terminal_bytes(pressed)}\x07"
+  typed = "{terminal_bytes(pressed)}{give_up}"
   var app = App.new(round)
-  first = type_into(edit app, typed).text()
-  second = type_into(edit app, "\x12{typed}").text()
+  first = screen_after(edit app, typed)
+  second = screen_after(edit app, "{restart}{typed}")
   expect second.lines()[1].trim() == "Practice: {first.lines()[1].trim()}"
   expect second.lines()[0] == first.lines()[0] and second.lines()[2..] == first.lines()[2..]
 }
@@ -52,14 +54,14 @@ fn read_number(word: Str) -> Int { word.to_int() else panic("{word} isn't a numb
 
 // A key's name has a space between it and any other key.
 fn write_keys(typed: Str) -> Text {
-  named = typed.replace("\t", " Tab ").replace("\x1b", " Esc ").replace("\r", " Enter ")
-  named.replace("\x7f", "←").words().list().join(" ")
+  named = typed.replace("\t", " Tab ").replace(esc, " Esc ").replace("\r", " Enter ")
+  named.replace(backspace, "←").words().list().join(" ")
 }
 
 // Reads one line, so a name that's split over two isn't read as its key.
 fn read_keys(shown: Str) -> Text {
-  named = shown.replace("Tab", "\t").replace("Esc", "\x1b").replace("Enter", "\r")
-  typed = named.replace("←", "\x7f").replace(" ", "")
+  named = shown.replace("Tab", "\t").replace("Esc", esc).replace("Enter", "\r")
+  typed = named.replace("←", backspace).replace(" ", "")
   expect write_keys(typed) == shown
   typed
 }
@@ -145,12 +147,12 @@ fn expected_side(start: Game, pressed: [Key], losing_at: Size? = none, room: Int
 
 // Gives up, copies the solution off the screen with Enter after each row, and plays it.
 fn check_shown_solution(number: u32, level: Level) {
-  var app = App.new(Round.new(number, level))
-  known = read_side(type_into(edit app, "\x07").text(), "Known")
+  var app = new_run(number, level)
+  known = read_side(screen_after(edit app, give_up), "Known")
   expect known == expected_side(app.round.start, app.round.solution)
 
   copied = known.rows.map(row => "{row.typed}\r").join("")
-  screen = type_into(edit app, "\x12{copied}").text()
+  screen = screen_after(edit app, "{restart}{copied}")
   expect screen.contains("All orders filled, in as few presses as the known solution!")
   expect screen.contains("A B C D E F G H I J K L M N O P Q R S T U V W X Y Z")
   expect read_side(screen, "You") == known and read_side(screen, "Known") == known
@@ -183,9 +185,9 @@ fn clumsy_keys(round: Round) -> List<Key> {
 fn letters_in(typed: Str) -> Text { typed.bytes.filter(byte => byte is 'a'..='z').utf8_lossy() }
 
 fn check_comparison(number: u32, level: Level) {
-  var app = App.new(Round.new(number, level))
+  var app = new_run(number, level)
   pressed = clumsy_keys(app.round)
-  screen = type_into(edit app, "{terminal_bytes(pressed)}\x07").text()
+  screen = screen_after(edit app, "{terminal_bytes(pressed)}{give_up}")
   shown = read_side(screen, "You")
   player = expected_side(app.round.start, pressed, app.hindsight?.losing_key?.at, room: 20)
   known = expected_side(app.round.start, app.round.solution)
@@ -205,22 +207,22 @@ test "the comparison is right for any round" (number: u32, level: Level) {
 
 test "a long row still has every press" {
   (typed, presses) = each(
-    ("q{"\x7f".repeat(25)}ed", "qed"),
-    ("\x1b\x1b\x1b\x1b\x1bhe", "he"),
-    ("z\x1bx\x1bj\x1bs\tm", "zxjsm"),
-    ("abcfgijklmnopqruvwxyz\x1bed", "abcfgijklmnopqruvwxyzed"),
+    ("q{backspace.repeat(25)}ed", "qed"),
+    ("{esc}{esc}{esc}{esc}{esc}he", "he"),
+    ("z{esc}x{esc}j{esc}s\tm", "zxjsm"),
+    ("abcfgijklmnopqruvwxyz{esc}ed", "abcfgijklmnopqruvwxyzed"),
   )
-  var app = App.new(Round.new(1, 1))
-  shown = read_side(type_into(edit app, "{typed}\r\x07").text(), "You")
+  var app = new_run(1)
+  shown = read_side(screen_after(edit app, "{typed}\r{give_up}"), "You")
   expect shown.rows.map(row => letters_in(row.typed)) == [presses]
 }
 
 test "a row keeps its free keys for as long as the window has room for them" {
   (columns, room) = each((80, 20), (81, 20), (120, 40))
   extra = each(0, 1)
-  typed = "q{"\x7f".repeat(room + extra - 3)}ed"
-  var app = App.new(Round.new(1, 1))
-  screen = type_into(edit app, "{typed}\r\x07", (columns, 24)).text()
+  typed = "q{backspace.repeat(room + extra - 3)}ed"
+  var app = new_run(1)
+  screen = screen_after(edit app, "{typed}\r{give_up}", (columns, 24))
   is_starred = extra > 0
   expect read_side(screen, "You").rows == [
     Row { name: "seeds", presses: 3, typed: if is_starred { "qed" } else { typed }, is_starred },
@@ -249,7 +251,7 @@ fn frantic_keys(round: Round) -> List<Key> {
 
 fn check_every_press(round: Round, pressed: [Key], columns: Int) {
   var app = App.new(round)
-  screen = type_into(edit app, "{terminal_bytes(pressed)}\x07", (columns, 24)).text()
+  screen = screen_after(edit app, "{terminal_bytes(pressed)}{give_up}", (columns, 24))
   losing_at = app.hindsight?.losing_key?.at
   expect read_side(screen, "You")
     == expected_side(round.start, pressed, losing_at, room: columns / 2 - 20)
@@ -290,30 +292,30 @@ test "the comparison tells the losing key, and marks its row" {
     (
       7,
       1,
-      "a\tb\rmp\r\x1b",
+      "a\tb\rmp\r{esc}",
       "3 orders went unfilled. Lost at Esc, with 4 presses spent.",
       "(nothing)",
     ),
     (5, 1, "es\rta\rbl\rnd\r", "1 order went unfilled. Lost at E, with 1 press spent.", "matches"),
     (1, 5, level_5_loss, "3 orders went unfilled. Lost at Enter, with 2 presses spent.", "socket"),
   )
-  var app = App.new(Round.new(u32(number), Level(level)))
-  screen = type_into(edit app, "{typed}\x07").text()
+  var app = new_run(u32(number), Level(level))
+  screen = screen_after(edit app, "{typed}{give_up}")
   expect screen.lines()[1].trim() == told and losing_rows(screen) == [name]
 }
 
 test "a losing key after the last fetch has a row, even with no presses" {
-  var app = App.new(Round.new(7, 1))
-  expect type_into(edit app, "a\tb\rmp\r\x1b\x07").text().contains("│ ! (nothing)  0  Esc ")
+  var app = new_run(7)
+  expect screen_after(edit app, "a\tb\rmp\r{esc}{give_up}").contains("│ ! (nothing)  0  Esc ")
 }
 
 test "Backspace and Tab can be losing keys too" {
   (typed, told) = each(
-    ("\x7f", "Lost at Backspace, with 7 presses spent."),
+    (backspace, "Lost at Backspace, with 7 presses spent."),
     ("\t", "Lost at Tab, with 7 presses spent."),
   )
-  var app = App.new(Round.new(3, 1))
-  expect type_into(edit app, "ol\rma\rut\rr{typed}\x07").text().contains(told)
+  var app = new_run(3)
+  expect screen_after(edit app, "ol\rma\rut\rr{typed}{give_up}").contains(told)
 }
 
 // The lines of the left-hand panel, as they're spaced on the screen.
@@ -324,36 +326,36 @@ fn player_lines(screen: Str) -> List<Text> {
 
 test "a starred row keeps the losing key in its place, and no other free key" {
   (typed, told, row) = each(
-    ("\x1bq\x1bz\x1bx\x1b", "Esc, with 4", "! (nothing)  3* Esc qzx"),
-    ("\x1bq\x1bz\x1bx\x1bel\r", "Esc, with 4", "! label      5* Esc qzxel"),
-    ("f\tq\x1bz\x1bx\x1b", "Tab, with 5", "! (nothing)  4* f Tab qzx"),
-    ("a\x7fq\x1bz\x1bx\x1bj\x1b", "Backspace, with 5", "! (nothing)  5* a←qzxj"),
-    ("p\x1bq\x1bz\x1bx\x1b", "P, with 5", "! (nothing)  4* pqzx"),
+    ("{esc}q{esc}z{esc}x{esc}", "Esc, with 4", "! (nothing)  3* Esc qzx"),
+    ("{esc}q{esc}z{esc}x{esc}el\r", "Esc, with 4", "! label      5* Esc qzxel"),
+    ("f\tq{esc}z{esc}x{esc}", "Tab, with 5", "! (nothing)  4* f Tab qzx"),
+    ("a{backspace}q{esc}z{esc}x{esc}j{esc}", "Backspace, with 5", "! (nothing)  5* a←qzxj"),
+    ("p{esc}q{esc}z{esc}x{esc}", "P, with 5", "! (nothing)  4* pqzx"),
   )
-  var app = App.new(Round.new(7, 1))
-  screen = type_into(edit app, "a\tb\rmp\r{typed}\x07").text()
+  var app = new_run(7)
+  screen = screen_after(edit app, "a\tb\rmp\r{typed}{give_up}")
   expect screen.contains("Lost at {told} presses spent.")
   expect player_lines(screen)[..3] == ["✓ backpack   2  a Tab b", "✓ compass    2  mp", row]
   expect screen.contains("(* shortened)")
 }
 
 test "the Enter that ends a row is shown if it's the losing key" {
-  var app = App.new(Round.new(14, 1))
-  screen = type_into(edit app, "tc\r\x07").text()
+  var app = new_run(14)
+  screen = screen_after(edit app, "tc\r{give_up}")
   expect screen.contains("Lost at Enter, with 2 presses spent.") and not screen.contains("*")
   expect player_lines(screen)[0] == "! pitchfork  2  tc Enter"
-  expect type_into(edit app, "\t").text().lines()[3].contains("││ ✓ stake      1  ←a  ")
+  expect screen_after(edit app, "\t").lines()[3].contains("││ ✓ stake      1  ←a  ")
 }
 
 test "a losing Enter counts toward a row's length, and its name is never split" {
   (wasted, row, next) = each(
-    ("\x7f".repeat(12), "! pitchfork  2  ←←←←←←←←←←←←tc Enter", "✗ stove"),
-    ("\x7f".repeat(13), "! pitchfork  2* tc Enter", "✗ stove"),
-    ("bgijlmnquvwx\x1b", "! pitchfork 14* bgijlmnquvwxtc Enter", "✗ stove"),
-    ("bgijlmnquvwxy\x1b", "! pitchfork 15* bgijlmnquvwxytc", "                Enter"),
+    (backspace.repeat(12), "! pitchfork  2  ←←←←←←←←←←←←tc Enter", "✗ stove"),
+    (backspace.repeat(13), "! pitchfork  2* tc Enter", "✗ stove"),
+    ("bgijlmnquvwx{esc}", "! pitchfork 14* bgijlmnquvwxtc Enter", "✗ stove"),
+    ("bgijlmnquvwxy{esc}", "! pitchfork 15* bgijlmnquvwxytc", "                Enter"),
   )
-  var app = App.new(Round.new(14, 1))
-  expect player_lines(type_into(edit app, "{wasted}tc\r\x07").text())[..2] == [row, next]
+  var app = new_run(14)
+  expect player_lines(screen_after(edit app, "{wasted}tc\r{give_up}"))[..2] == [row, next]
 }
 
 // Keys that leave a win until `last` is pressed, if any turn up. They follow the known solution,
@@ -404,15 +406,15 @@ test "the losing key is shown in its place in any round" (
 }
 
 test "no row is marked if a win was still left" {
-  var app = App.new(Round.new(1, 1))
-  screen = type_into(edit app, "th\r\x07").text()
+  var app = new_run(1)
+  screen = screen_after(edit app, "th\r{give_up}")
   expect screen.lines()[1].trim() == "4 orders went unfilled. A win was still left."
   expect not screen.contains("!")
 }
 
 // Gives up after these keys, and reads the rows of "From there".
 fn from_there(edit app: App, typed: Str) -> List<Row> {
-  screen = type_into(edit app, "{typed}\x07\t").text()
+  screen = screen_after(edit app, "{typed}{give_up}\t")
   expect screen.contains("╭ From there ─") and not screen.contains("Known solution")
   expect screen.contains("Known  ") and screen.contains("quit") and not screen.contains("…")
   read_side(screen, "Known").rows
@@ -420,7 +422,7 @@ fn from_there(edit app: App, typed: Str) -> List<Row> {
 
 // Starts again, and types the keys in `before`, and then each row and its Enter.
 fn check_rows_win(edit app: App, before: Str, rows: [Row]) {
-  _ = type_into(edit app, "\x12{before}")
+  _ = type_into(edit app, "{restart}{before}")
   for row in rows {
     expect app.screen is :board and row.presses == letters_in(row.typed).size
     _ = type_into(edit app, "{row.typed}\r")
@@ -433,12 +435,12 @@ fn check_rows_win(edit app: App, before: Str, rows: [Row]) {
 test "\"From there\" wins from just before the losing key, or from where the player gave up" {
   (number, level, before, after, count) = each(
     (4, 1, "y\rbi\rbu", "\r", 3),
-    (7, 1, "a\tb\rmp\r", "\x1b", 3),
+    (7, 1, "a\tb\rmp\r", esc, 3),
     (5, 1, "", "es\rta\rbl\rnd\r", 5),
     (1, 1, "th\r", "", 4),
     (1, 5, "oc", level_5_loss[2..], 12),
   )
-  var app = App.new(Round.new(u32(number), Level(level)))
+  var app = new_run(u32(number), Level(level))
   rows = from_there(edit app, "{before}{after}")
   expect rows.size == count
   check_rows_win(edit app, before, rows)
@@ -447,15 +449,15 @@ test "\"From there\" wins from just before the losing key, or from where the pla
 test "\"From there\" starts from the search and the list as they were" {
   (number, typed, row) = each(
     (4, "y\rbi\rbu\r", "││ ✓ label      2  ←el  "),
-    (7, "a\tb\rmp\r\x1b", "││ ✓ map        2  ap  "),
+    (7, "a\tb\rmp\r{esc}", "││ ✓ map        2  ap  "),
   )
-  var app = App.new(Round.new(u32(number), 1))
-  expect type_into(edit app, "{typed}\x07\t").text().lines()[3].contains(row)
+  var app = new_run(u32(number))
+  expect screen_after(edit app, "{typed}{give_up}\t").lines()[3].contains(row)
 }
 
 test "\"From there\" wins after any attempt" (number: u32, level: Level, is_frantic: Bool) {
   set_time_limit(120s)
-  var app = App.new(Round.new(number, level))
+  var app = new_run(number, level)
   pressed = if is_frantic { frantic_keys(app.round) } else { clumsy_keys(app.round) }
   _ = type_into(edit app, terminal_bytes(pressed))
   if app.game.is_won() { return }
@@ -468,27 +470,27 @@ test "\"From there\" wins after any attempt" (number: u32, level: Level, is_fran
 
 test "a long row of \"From there\" keeps every key" {
   // The search's first letter is kept, so the rest need Backspaces.
-  before = "s\tm\rpi\r\x1bed\rhe\rtbcfgjklnoqruvwxyzeds"
-  var app = App.new(Round.new(1, 1))
+  before = "s\tm\rpi\r{esc}ed\rhe\rtbcfgjklnoqruvwxyzeds"
+  var app = new_run(1)
   rows = from_there(edit app, before)
   expect rows.size == 1 and rows[0].typed.size > 20
   check_rows_win(edit app, before, rows)
 }
 
 test "Tab swaps just the right-hand panel, and each comparison opens on the known solution" {
-  var app = App.new(Round.new(4, 1))
-  first = type_into(edit app, "y\rbi\rbu\r\x07").text()
-  second = type_into(edit app, "\t").text()
+  var app = new_run(4)
+  first = screen_after(edit app, "y\rbi\rbu\r{give_up}")
+  second = screen_after(edit app, "\t")
   expect first.contains("Tab from there") and second.contains("Tab solution")
   expect second.lines()[..2] == first.lines()[..2]
   expect read_side(second, "You") == read_side(first, "You")
   expect read_side(second, "Known").by_letter == read_side(first, "Known").by_letter
-  expect type_into(edit app, "\t").text() == first
-  expect type_into(edit app, "\t{each("\x12", " ")}\x07").text().contains("Known solution")
+  expect screen_after(edit app, "\t") == first
+  expect screen_after(edit app, "\t{each(restart, " ")}{give_up}").contains("Known solution")
 }
 
 test "after a win, Tab does nothing" {
-  var app = App.new(Round.new(1, 1))
-  won = type_into(edit app, terminal_bytes(app.round.solution)).text()
-  expect type_into(edit app, "\t").text() == won and not won.contains("Tab from there")
+  var app = new_run(1)
+  won = screen_after(edit app, terminal_bytes(app.round.solution))
+  expect screen_after(edit app, "\t") == won and not won.contains("Tab from there")
 }

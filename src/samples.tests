@@ -1,11 +1,7 @@
-// A small stockroom, a shorthand for keys and a way to type them, which the other tests share.
-import extra/term_ui as ui
-import extra/tui
-import ./app { App }
+// A small stockroom and a shorthand for keys, which the other tests share.
 import ./game { Game }
 import ./keyboard { Key, Keyboard, Letter }
 import ./stockroom { Item, Stockroom }
-import ./view
 
 // "saw" is inside "hacksaw" on the same shelf, and "pot" is inside "teapot" on another.
 pub fn small_stockroom() -> Stockroom {
@@ -42,27 +38,4 @@ pub fn small_game(letters: Str, script: Str = "") -> Game {
   var game = Game.new(small_stockroom(), worn)
   game.press_all(keys(script))
   game
-}
-
-// What a terminal sends for these keys.
-pub fn terminal_bytes(pressed: [Key]) -> Text {
-  var typed = ""
-  for key in pressed {
-    typed.push(match key {
-      :letter(letter) => letter
-      :erase => 0x7f
-      :fetch => '\r'
-      :open => '\t'
-      :back => 0x1b
-    })
-  }
-
-  typed
-}
-
-// A Session runs the view with no terminal.
-pub fn type_into(edit app: App, typed: Str, size: (Int, Int) = (80, 24)) -> tui.Frame {
-  var session = ui.Session.new(size)
-  session.send_keys(typed, uses_alt: false)
-  session.render((edit provider) => with ui.View = edit provider { view.show(edit app) })
 }

@@ -1,38 +1,37 @@
 import random
+import /test/codes {
+  backspace, ctrl_a, ctrl_h, down_arrow, esc, give_up, go_back, hint, left_arrow, paste_end,
+  paste_start, restart, right_arrow, up_arrow,
+}
 import ./catalog { deal_stockroom }
 import ./game { Game }
 import ./keyboard { Keyboard, spell }
 import ./round { Round }
 import ./routes { is_stuck }
-import ./samples { terminal_bytes, type_into }
-
-// The text on the screen after these keys are typed into round 1 of level 1.
-fn screen_after(keys: Str) -> Text {
-  var app = App.new(Round.new(1, 1))
-  type_into(edit app, keys).text()
-}
+import ./typing { new_run, round_1_after, screen_after, terminal_bytes, type_into }
 
 test "the screen has the orders, the shelves and the presses in each key" {
-  expect screen_after("").contains(each("5 to fill", "▸ seeds", "LAUNDRY", "barrow", "E ●●●  R ● "))
+  expect round_1_after("")
+    .contains(each("5 to fill", "▸ seeds", "LAUNDRY", "barrow", "E ●●●  R ● "))
 }
 
 test "a search marks its matches, and says what Enter and Tab would do" {
-  var app = App.new(Round.new(1, 1))
+  var app = new_run(1)
   expect ui.highlighted_text(type_into(edit app, "ee")).count("ee") == 2
-  expect screen_after("ed").contains("1 match. Enter fetches the seeds.")
-  expect screen_after("s").contains("10 matches. Tab opens SEWING.")
+  expect round_1_after("ed").contains("1 match. Enter fetches the seeds.")
+  expect round_1_after("s").contains("10 matches. Tab opens SEWING.")
 }
 
 test "Enter fetches, Tab opens and Esc goes back" {
-  fetched = screen_after(each("s\tm\r", "S\tM\r"))
+  fetched = round_1_after(each("s\tm\r", "S\tM\r"))
   expect fetched.contains(
     each("✓ thimble", "4 to fill", "Fetched the thimble.", "Search SEWING: █")
   )
-  expect screen_after("s\tm\x1be").contains("Search everything: e█")
+  expect round_1_after("s\tm{esc}e").contains("Search everything: e█")
 }
 
 test "Backspace takes the letter off the search, and leaves its key worn" {
-  erased = screen_after(each("ed\x7f", "ed\x08"))
+  erased = round_1_after(each("ed{backspace}", "ed{ctrl_h}"))
   expect erased.contains(each(": e█", "E ●●○", "D ●○", "Presses 2 "))
 }
 
@@ -44,99 +43,97 @@ test "a key that does nothing says why" {
     ("z\r", "Nobody ordered the zipper."),
     ("z\t", "No department has that"),
     ("n\t", "just one department's name"),
-    ("\x1b[B", "The arrow keys died"),
+    (down_arrow, "The arrow keys died"),
   )
-  expect screen_after(keys).contains(message)
+  expect round_1_after(keys).contains(message)
 }
 
 test "arrows, digits, other alphabets and pastes don't reach the search" {
-  var app = App.new(Round.new(1, 1))
-  _ = type_into(edit app, "\x1b[A\x1b[D7 -éš\x01\x1b[200~seeds\r\x1b[201~")
+  var app = new_run(1)
+  _ = type_into(edit app, "{up_arrow}{left_arrow}7 -éš{ctrl_a}{paste_start}seeds\r{paste_end}")
   expect app.game == app.round.start
 }
 
 test "the player is told when no order can be reached" {
-  expect not screen_after("qaeeeiprttcmbdd").contains("No order can be reached")
-  expect screen_after("qaeeeiprttcmbddsshln").contains("No order can be reached")
+  expect not round_1_after("qaeeeiprttcmbdd").contains("No order can be reached")
+  expect round_1_after("qaeeeiprttcmbddsshln").contains("No order can be reached")
 }
 
 test "Ctrl-R puts back the orders along with the presses" {
-  expect screen_after("ed\rs\t\x12") == screen_after("")
+  expect round_1_after("ed\rs\t{restart}") == round_1_after("")
 }
 
 test "the largest rounds fit on 80 by 24" {
   for number in 0..10 {
-    var app = App.new(Round.new(u32(number), top_level))
-    screen = type_into(edit app, "").text()
+    var app = new_run(u32(number), top_level)
+    screen = screen_after(edit app, "")
     expect app.game.room.items.all(item => screen.contains(" {item.name} "))
     expect screen.contains("M ●") and screen.contains("quit") and not screen.contains("…")
   }
 }
 
 test "a window that's too small spends no presses" {
-  var app = App.new(Round.new(1, 1))
-  expect type_into(edit app, "e", each((79, 24), (80, 23))).text().contains("at least 80 by 24")
+  var app = new_run(1)
+  expect screen_after(edit app, "e", each((79, 24), (80, 23))).contains("at least 80 by 24")
   expect app.game.presses() == 0
 }
 
 test "a screen of any size can be drawn" (columns: u8, rows: u8) {
-  var app = App.new(Round.new(1, 1))
+  var app = new_run(1)
   _ = type_into(edit app, "e", (Int(columns), Int(rows)))
 }
 
-fn solution_bytes(round: Round) -> Text { terminal_bytes(round.solution) }
-
 test "the last fetch brings up the comparison, which counts erased letters and outlasts stray keys" {
-  screen = screen_after("q\x7f{solution_bytes(Round.new(1, 1))}\rx")
+  screen = round_1_after("q{backspace}{terminal_bytes(Round.new(1, 1).solution)}\rx")
   expect screen.contains(each("You: 11 presses", "Known solution: 10 presses", "1 press more"))
   expect screen.contains("thimble    3  q←s Tab m") and screen.contains("thimble    2  s Tab m")
 }
 
 test "giving up brings up the comparison too" {
-  screen = screen_after("ed\rq\x07")
+  screen = round_1_after("ed\rq{give_up}")
   expect screen.contains(each("4 orders went unfilled", "✗ pins", "(nothing)  1  q", "s Tab m"))
   expect screen.contains("You    · · · 1 1 · ") and screen.contains("Known  1 · · 1 2 · ")
 }
 
 test "each win goes up a level until the top, and a loss doesn't" {
-  var app = App.new(Round.new(u32.max_value(), 1))
-  _ = type_into(edit app, "\x07 ")
+  var app = new_run(u32.max_value())
+  _ = type_into(edit app, "{give_up} ")
   expect app.round.level == 1 and app.round.number == 0 and app.screen is :board
   for level in [2, 3, 4, 5, 5] {
-    _ = type_into(edit app, "{solution_bytes(app.round)} ")
+    _ = type_into(edit app, "{terminal_bytes(app.round.solution)} ")
     expect app.round.level == level and app.game == app.round.start
   }
 }
 
 test "the longest comparison fits on 80 by 24" {
-  var app = App.new(Round.new(1, top_level))
-  screen = type_into(edit app, "q\x07").text()
+  var app = new_run(1, top_level)
+  screen = screen_after(edit app, "q{give_up}")
   expect screen.contains("Known  ") and screen.contains("quit") and not screen.contains("…")
 }
 
 test "reading the help costs nothing, and leaves the round as it was" {
-  help = screen_after("?")
+  help = round_1_after("?")
   expect help.contains("Every round can be won.") and not help.contains("…")
-  expect screen_after("s\tp?abc{each(" ", "?", "\r", "\x1b")}") == screen_after("s\tp")
+  expect round_1_after("s\tp?abc{each(" ", "?", "\r", esc)}") == round_1_after("s\tp")
 }
 
 test "the help says which win goes up a level" {
-  expect screen_after("?").contains("Only a win before you've seen the solution goes up a level.")
+  expect round_1_after("?").contains("Only a win before you've seen the solution goes up a level.")
 }
 
 test "the whole help fits and lists Ctrl-P, which does nothing there" {
-  help = screen_after("\x07 ?")
+  help = round_1_after("{give_up} ?")
   expect (story.lines() + tips.lines()).all(line => help.contains(line))
   expect controls.all(((key, action)) => help.contains(key.pad_end(12) + action))
   expect help.contains(each("Ctrl-P ", "╰──", "Space to the stockroom")) and not help.contains("…")
-  expect screen_after("\x07 ?\x10") == help
-  expect screen_after("\x07 ?\x10 ").contains(each("Round 2 ", "5 to fill"))
+  expect round_1_after("{give_up} ?{go_back}") == help
+  expect round_1_after("{give_up} ?{go_back} ").contains(each("Round 2 ", "5 to fill"))
 }
 
 test "each letter, small or capital, wears its own key" {
   at = each(0..26)
   alphabet = each("abcdefghijklmnopqrstuvwxyz", "ABCDEFGHIJKLMNOPQRSTUVWXYZ")
-  var app = App.new(Round.new(1, 1))
+  var app = new_run(1)
   _ = type_into(edit app, alphabet[at..=at])
   expect app.game.history == [Key.letter(Letter('a' + at))]
 }
@@ -161,7 +158,7 @@ fn act(edit app: App, action: Action) -> Text {
     }
     :arrow => {
       if screen is :board { app.press_arrow() }
-      "\x1b[C"
+      right_arrow
     }
     :question_mark => {
       if screen is :help { app.close_help() } else { app.open_help() }
@@ -173,19 +170,19 @@ fn act(edit app: App, action: Action) -> Text {
     }
     :hint => {
       if screen is :board { app.ask_for_hint() }
-      "\x14"
+      hint
     }
     :restart => {
       if screen is not :help { app.restart() }
-      "\x12"
+      restart
     }
     :give_up => {
       if screen is :board { app.end_round() }
-      "\x07"
+      give_up
     }
     :go_back => {
       if screen is not :help { app.go_back() }
-      "\x10"
+      go_back
     }
   }
 }
@@ -193,7 +190,7 @@ fn act(edit app: App, action: Action) -> Text {
 test "in a burst of keys, each acts once, on the screen that the one before it left" (
   actions: Actions,
 ) {
-  var app = App.new(Round.new(1, 1)), expected = copy app, typed = ""
+  var app = new_run(1), expected = copy app, typed = ""
   for action in actions { typed += act(edit expected, action) }
 
   _ = type_into(edit app, typed)
@@ -201,9 +198,9 @@ test "in a burst of keys, each acts once, on the screen that the one before it l
 }
 
 test "the stuck notice is on the screen just when the game is stuck" {
-  var app = App.new(Round.new(2, each(1..=top_level)))
+  var app = new_run(2, each(1..=top_level))
   for letter in "abcdefghijklmnopqrstuvwxyz".chars {
-    screen = type_into(edit app, "{letter}{letter}{letter}\x1b").text()
+    screen = screen_after(edit app, "{letter}{letter}{letter}{esc}")
     expect screen.contains("No order can be reached") == is_stuck(app.game)
   }
 
@@ -212,7 +209,7 @@ test "the stuck notice is on the screen just when the game is stuck" {
 
 // The search that the help quotes for a key, and the name that it says that search finds.
 fn help_example(key: Str) -> (Text, Text) {
-  help = screen_after("?")
+  help = round_1_after("?")
   line = help.lines().first_where(line => line.contains("  {key}  ")) else panic("there's no {key}")
   [_, search, rest] = line.split('"').list() else panic("{key} has no example")
   name = rest.cut('.').0.words().last() else panic("{key}'s example finds nothing")
@@ -221,9 +218,9 @@ fn help_example(key: Str) -> (Text, Text) {
 
 test "the help's example of a search finds its item" {
   (search, name) = help_example("A to Z")
-  var app = App.new(Round.new(4, top_level))
-  expect type_into(edit app, "").text().contains(" {name} ")
-  expect type_into(edit app, search).text().contains("1 match.")
+  var app = new_run(4, top_level)
+  expect screen_after(edit app, "").contains(" {name} ")
+  expect screen_after(edit app, search).contains("1 match.")
 }
 
 // No round has fewer presses than this game, or more names to get in the way.

@@ -6,33 +6,34 @@ import net
 import settings
 import tasks
 import extra/tui
+import ./codes { backspace, esc, give_up, go_back, hint, quit, restart }
 
 // What to type, and what the screen should then show.
 const steps: List<(Text, Text)> = [
   (" ", "5 to fill"),
   ("qq", "The Q key is worn out."),
-  ("\x7fs\t", "Search SEWING"),
+  ("{backspace}s\t", "Search SEWING"),
   ("m\rpi\r", "Fetched the pins."),
-  ("\x1b", "Search everything"),
+  (esc, "Search everything"),
   ("ed\rhe\rta\r", "1 press more than the known solution"),
-  ("\x12", "Stockroom (Practice)"),
-  ("\x07", "next round (level 2)"),
+  (restart, "Stockroom (Practice)"),
+  (give_up, "next round (level 2)"),
   (" ", "7 to fill"),
-  ("\x10", "Level 1/5   Round 1 "),
-  ("\x07 ", "Level 2/5   Round 2 "),
+  (go_back, "Level 1/5   Round 1 "),
+  ("{give_up} ", "Level 2/5   Round 2 "),
 ]
 
 // Four wins lead from round 4294967293 to round 1 of level 5, which its first Enter loses.
 const timed_steps: List<(Text, Text)> = [
   (" ", "5 to fill"),
-  ("d\tpa\ro\ti\r\x1bnc\rm\tf\rl\r ", "7 to fill"),
-  ("k\th\rla\ri\rs\tpo\rh\r\x1bns\rd\tra\r ", "8 to fill"),
+  ("d\tpa\ro\ti\r{esc}nc\rm\tf\rl\r ", "7 to fill"),
+  ("k\th\rla\ri\rs\tpo\rh\r{esc}ns\rd\tra\r ", "8 to fill"),
   ("ed\rrn\rut\rz\ro\tla\rm\ry\td\rk\tas\r ", "10 to fill"),
-  ("m\tla\rr\rent\rb\ro\tu\rc\r\x1bap\ry\td\rs\tu\r\x1bhf\r ", "12 to fill"),
-  ("\x14", "Hint: fetch the "),
+  ("m\tla\rr\rent\rb\ro\tu\rc\r{esc}ap\ry\td\rs\tu\r{esc}hf\r ", "12 to fill"),
+  (hint, "Hint: fetch the "),
   ("oc\rhf\rrp\rgl\rv\rwr\rsw\ru\tta\ren\tt\r", "3 to fill"),
-  ("\x14", "Hint: no win is left. Lost at Enter, with 2 presses spent."),
-  ("\x07", "3 orders went unfilled. Lost at Enter, with 2 presses spent."),
+  (hint, "Hint: no win is left. Lost at Enter, with 2 presses spent."),
+  (give_up, "3 orders went unfilled. Lost at Enter, with 2 presses spent."),
   ("\t", "From there"),
 ]
 
@@ -66,7 +67,7 @@ fn play(number: Int, script: [(Text, Text)], limit: Duration) {
     if Clock.monotonic() - started > limit { panic("it was slow to show {expected}") }
   }
 
-  terminal.add("\x11".bytes)
+  terminal.add(quit.bytes)
 
   // Read to the end, since it can't end while the terminal's buffer is full.
   while tasks.limit_waits(10s, () => terminal.next()) is not none {}
