@@ -1,6 +1,7 @@
 // Practice, hints, going back and the next level, as a player sees them. These tests type keys into
 // the real view.
 import /test/codes { esc, give_up, go_back, hint, restart, right_arrow }
+import ./keyboard { alphabet }
 import ./round { Level }
 import ./typing { new_run, screen_after, terminal_bytes, type_into }
 
@@ -70,7 +71,7 @@ test "practice fits on 80 by 24 in the round with the longest number" {
     .contains(each("Practice", "Round 4294967295 ", "Presses 0 (known: 25)"))
 
   // With two digits in both counts, the title bar is as full as it gets.
-  for typed in ["abcdefghijklmnopqrstuvwxyz", give_up] {
+  for typed in [alphabet, give_up] {
     screen = screen_after(edit app, typed)
     expect screen.contains("Round 4294967295 ") and screen.contains("Presses 26 (known: 25)")
     expect screen.contains("Practice") and screen.contains("quit") and not screen.contains("…")

@@ -1,4 +1,5 @@
 import random
+import ./keyboard { alphabet }
 import ./round { Level, Round, top_level }
 import ./samples { keys }
 import ./typing { new_run, terminal_bytes, type_into }
@@ -12,7 +13,7 @@ fn panel_rows(screen: Str, panel: Size) -> List<Text> {
 }
 
 fn check_keyboard(screen: Str, app: App) {
-  for letter in "abcdefghijklmnopqrstuvwxyz".bytes {
+  for letter in alphabet.bytes {
     spent = app.game.history.count(key => key == :letter(Letter(letter)))
     left = app.round.start.keyboard.presses[letter - 'a'] - spent
     key = "{Char(letter)} {"●".repeat(left)}{"○".repeat(spent)} ".upper_ascii()
@@ -87,7 +88,7 @@ fn check_board(frame: tui.Frame, app: App) {
 fn check_after_each_key(number: u32, level: Level) {
   var rng = random.new(number), app = new_run(number, level)
   var pressed = copy app.round.solution[..app.round.solution.size - 1]
-  options = keys("abcdefghijklmnopqrstuvwxyz<<<<<<>>^^^^")
+  options = keys("{alphabet}<<<<<<>>^^^^")
   for _ in 0..10 { pressed.push(options[rng.below(options.size)]) }
 
   for key in pressed {

@@ -1,4 +1,5 @@
 import random
+import ./keyboard { alphabet }
 import ./round { Level }
 import ./samples { keys }
 
@@ -7,7 +8,7 @@ test "the losing key is the first after which there's no way to win" (number: u3
   round = Round.new(number, level)
   var rng = random.new(number), game = copy round.start
   game.press_all(round.solution[..rng.below(round.solution.size)])
-  options = keys("abcdefghijklmnopqrstuvwxyz<<<<<<!!!!>>>>^^^^")
+  options = keys("{alphabet}<<<<<<!!!!>>>>^^^^")
   var expected = Hindsight { losing_key: none, way: way_to_win(game) else panic("it's lost") }
   for _ in 0..rng.below(30) {
     key = options[rng.below(options.size)]

@@ -2,6 +2,7 @@
 import random
 import /test/codes { backspace, esc, give_up, hint, restart, up_arrow }
 import ./app { App }
+import ./keyboard { alphabet }
 import ./round { Level, top_level }
 import ./routes { routes_to }
 import ./samples { keys }
@@ -169,7 +170,7 @@ test "one Esc stands for the Backspaces just where it should" (number: u32, leve
   if rng.below(2) == 0 { _ = type_into(edit app, esc) }
 
   // The known solution can do without these letters.
-  strays = keys("abcdefghijklmnopqrstuvwxyz").filter(key => not solution.has(key))
+  strays = keys(alphabet).filter(key => not solution.has(key))
   for key in rng.sample(strays, 3) {
     _ = type_into(edit app, terminal_bytes([key]))
     check_next_keys(app)
@@ -198,7 +199,7 @@ test "following the hints wins from wherever a win is left" (number: u32, level:
   set_time_limit(120s)
   var app = new_run(number, level), rng = random.new(number)
   solution = copy app.round.solution
-  strays = keys("abcdefghijklmnopqrstuvwxyz<>^")
+  strays = keys("{alphabet}<>^")
   pressed = solution[..rng.below(solution.size)] + rng.sample(strays, rng.below(4))
   _ = type_into(edit app, terminal_bytes(pressed))
 

@@ -2,6 +2,8 @@
 
 pub type Letter = u8 where 'a' <= it <= 'z'
 
+pub const alphabet = "abcdefghijklmnopqrstuvwxyz"
+
 pub fn keycap(letter: Letter) -> Char { Char(letter - 'a' + 'A') }
 
 // The keys that still work. Only the letters wear out.

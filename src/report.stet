@@ -4,12 +4,10 @@ import extra/tui { Run }
 import ./app { App }
 import ./game { Game }
 import ./hindsight { LosingKey }
-import ./keyboard { Key, Letter, count_presses }
+import ./keyboard { Key, Letter, alphabet, count_presses }
 import ./rules { in_two_parts }
 import ./styles { run }
 import ./wording { in_presses, key_names, lost_at }
-
-const alphabet = "abcdefghijklmnopqrstuvwxyz"
 
 // A panel's border and padding, and the order and the count that begin each of its rows.
 const frame_columns = 4

@@ -1,5 +1,5 @@
 import random
-import ./keyboard { Keyboard }
+import ./keyboard { Keyboard, alphabet }
 import ./round { Level, Round, top_level }
 import ./samples { keys, small_game }
 
@@ -30,7 +30,7 @@ test "a game that's won isn't stuck" { expect not is_stuck(small_game("gpcsa", "
 
 // Tries every sequence of keys, and uses nothing of routes.stet.
 fn can_fill_an_order(start: Game) -> Bool {
-  all_keys = keys("abcdefghijklmnopqrstuvwxyz<!>^")
+  all_keys = keys("{alphabet}<!>^")
   var waiting: List<Game> = [start], seen = Set<Text>()
   while waiting.pop() is some(game) {
     for key in all_keys {
@@ -68,7 +68,7 @@ test "stuck means that no keys at all fill an order" (working: [u8; 4], choices:
 // The same search, made quick enough for a dealt round. It doesn't type on once no name has the
 // search, or come back to a list and a search that it has reached before with as much in every key.
 fn can_fill_a_dealt_order(start: Game) -> Bool {
-  all_keys = keys("!>^<abcdefghijklmnopqrstuvwxyz")
+  all_keys = keys("!>^<{alphabet}")
   names = (start.room.departments + start.room.items.map(item => item.name)).join(" ")
   var waiting = Deque<Game>(), seen = Map<Text, List<Keyboard>>()
   waiting.push_back(start)
@@ -101,7 +101,7 @@ fn play_until_stuck(number: u32, level: Level) -> Game {
   dealt = Round.new(number, level)
   var rng = random.new(number), game = dealt.start
   game.press_all(dealt.solution[..rng.below(dealt.solution.size)])
-  options = keys("abcdefghijklmnopqrstuvwxyz<<<<<<!!!!>>>>^")
+  options = keys("{alphabet}<<<<<<!!!!>>>>^")
   while can_fill_a_dealt_order(game) {
     expect not is_stuck(game)
     played = game.history.size

@@ -5,7 +5,7 @@ import /test/codes {
 }
 import ./catalog { deal_stockroom }
 import ./game { Game }
-import ./keyboard { Keyboard, spell }
+import ./keyboard { Keyboard, alphabet, spell }
 import ./round { Round }
 import ./routes { is_stuck }
 import ./typing { new_run, round_1_after, screen_after, terminal_bytes, type_into }
@@ -132,9 +132,9 @@ test "the whole help fits and lists Ctrl-P, which does nothing there" {
 
 test "each letter, small or capital, wears its own key" {
   at = each(0..26)
-  alphabet = each("abcdefghijklmnopqrstuvwxyz", "ABCDEFGHIJKLMNOPQRSTUVWXYZ")
+  letters = each(alphabet, alphabet.upper_ascii())
   var app = new_run(1)
-  _ = type_into(edit app, alphabet[at..=at])
+  _ = type_into(edit app, letters[at..=at])
   expect app.game.history == [Key.letter(Letter('a' + at))]
 }
 
@@ -199,7 +199,7 @@ test "in a burst of keys, each acts once, on the screen that the one before it l
 
 test "the stuck notice is on the screen just when the game is stuck" {
   var app = new_run(2, each(1..=top_level))
-  for letter in "abcdefghijklmnopqrstuvwxyz".chars {
+  for letter in alphabet.chars {
     screen = screen_after(edit app, "{letter}{letter}{letter}{esc}")
     expect screen.contains("No order can be reached") == is_stuck(app.game)
   }

@@ -1,5 +1,5 @@
 import random
-import ./keyboard { Keyboard, Letter }
+import ./keyboard { Keyboard, Letter, alphabet }
 import ./round { Level, Round, top_level }
 import ./samples { keys, small_game }
 
@@ -25,7 +25,7 @@ test "a game that's won needs no more keys" {
 // Tries every key, and uses nothing of the solver or of routes.stet. It doesn't type on once no
 // order or department has the search, or go where it has been with as much in every key.
 fn can_win(start: Game) -> Bool {
-  all_keys = keys("!>^<abcdefghijklmnopqrstuvwxyz")
+  all_keys = keys("!>^<{alphabet}")
   orders = start.room.open_orders().map(at => start.room.items[at].name)
   names = (start.room.departments + orders).join(" ")
   var waiting = Deque<Game>(), seen = Map<Text, List<Keyboard>>()
@@ -144,7 +144,7 @@ test "a way is found just when some keys would win, late in a dealt round" (
   set_time_limit(120s)
   var rng = random.new(number)
   game = near_the_end(Round.new(number, level))
-  check_until_decided(edit rng, game, keys("abcdefghijklmnopqrstuvwxyz<<<<<<!!!!>>>>^"))
+  check_until_decided(edit rng, game, keys("{alphabet}<<<<<<!!!!>>>>^"))
 }
 
 test "there's a way after each key of the known solution" {
