@@ -1,16 +1,9 @@
 import random
 import ./keyboard { alphabet }
+import ./reading { panel_lines }
 import ./round { Level, Round, top_level }
 import ./samples { keys }
 import ./typing { new_run, terminal_bytes, type_into }
-
-// The words in one of the two panels, a row at a time.
-fn panel_rows(screen: Str, panel: Size) -> List<Text> {
-  rows = screen.lines().filter(line => line.starts_with("│"))
-  rows
-    .map(line => line.split_text("│").list()[1 + 2 * panel].words().list().join(" "))
-    .filter(row => not row.is_empty())
-}
 
 fn check_keyboard(screen: Str, app: App) {
   for letter in alphabet.bytes {
@@ -23,14 +16,14 @@ fn check_keyboard(screen: Str, app: App) {
 
 fn check_orders(screen: Str, game: Game) {
   wanted = game.room.items.filter(item => item.status is not :stocked)
-  rows = panel_rows(screen, 0)
+  rows = panel_lines(screen, :left)
   expect rows[0] == "{wanted.count(item => item.status is :ordered)} to fill"
   expect rows[1..]
     == wanted.map(item => "{if item.status is :fetched { "✓" } else { "▸" }} {item.name}")
 }
 
 fn check_shelves(screen: Str, game: Game) {
-  rows = panel_rows(screen, 1).map(row => row.replace("▸ ", "▸"))
+  rows = panel_lines(screen, :right).map(row => row.replace("▸ ", "▸"))
   for column, department in game.room.departments {
     shown = rows.map(row => "{row.words().list()[column]}")
     items = game.room.items.filter(item => item.department == department)

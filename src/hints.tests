@@ -3,6 +3,7 @@ import random
 import /test/codes { backspace, esc, give_up, hint, restart, up_arrow }
 import ./app { App }
 import ./keyboard { alphabet }
+import ./reading { read_hint, read_keys, write_keys }
 import ./round { Level, top_level }
 import ./routes { routes_to }
 import ./samples { keys }
@@ -12,12 +13,7 @@ import ./wins { way_to_win }
 // In round 3 of level 1, these leave just one way to go on.
 const nearly_lost = "ol\rma\rut\rr"
 
-// The hint's row, or "" if there's none.
-fn hint_after(edit app: App, typed: Str) -> Text {
-  screen = screen_after(edit app, typed)
-  expect screen.contains("quit") and not screen.contains("…")
-  (screen.lines().first_where(line => line.contains("Hint: ")) else "").trim()
-}
+fn hint_after(edit app: App, typed: Str) -> Text { read_hint(screen_after(edit app, typed)) }
 
 test "a hint names an order and then its keys, and costs the level but no press" {
   var app = new_run(3)
@@ -113,20 +109,15 @@ fn follow_hints(edit app: App) {
     var shown = hint_after(edit app, hint)
     while shown != "" {
       rest = shown.strip_prefix(prefix) else panic("{shown} isn't about the {name}")
-      script = shorthand(rest)
-      shown = hint_after(edit app, terminal_bytes(keys(script[..1])))
-      expect shorthand(shown.trim_prefix(prefix)) == script[1..]
+      to_type = read_keys(rest)
+      shown = hint_after(edit app, to_type[..1])
+      expect read_keys(shown.trim_prefix(prefix)) == to_type[1..]
     }
 
     expect app.notice == :fetched(name)
   }
 
   expect app.game.is_won()
-}
-
-fn shorthand(shown: Str) -> Text {
-  words = shown.replace("Enter", "!").replace("Tab", ">").replace("Esc", "^")
-  words.replace("←", "<").replace(" ", "")
 }
 
 fn leaves_a_win(start: Game, route: [Key]) -> Bool {
@@ -156,7 +147,7 @@ fn check_next_keys(start: App) {
   var app = copy start
   prefix = "Hint: {app.game.room.items[expected.order].name}: "
   shown = hint_after(edit app, "{hint}{hint}")
-  expect shown.starts_with(prefix) and keys(shorthand(shown[prefix.size..])) == expected.keys
+  expect shown == prefix + write_keys(terminal_bytes(expected.keys))
 
   _ = type_into(edit app, give_up)
   expect app.hindsight?.way.first() == expected

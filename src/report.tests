@@ -1,6 +1,7 @@
 import random
 import /test/codes { backspace, esc, give_up, restart }
 import ./app { App }
+import ./reading { ShownRow, Side, letters_in, panel_lines, read_side, write_keys }
 import ./round { Level, Round, top_level }
 import ./routes { routes_to }
 import ./samples { keys, small_game }
@@ -38,74 +39,9 @@ test "a practice attempt's comparison differs by just that word" {
   expect second.lines()[0] == first.lines()[0] and second.lines()[2..] == first.lines()[2..]
 }
 
-// One row of a panel. `typed` is what a terminal sends for the keys that it shows.
-data Row {
-  name: Text,
-  presses: Int,
-  typed: Text,
-  is_starred: Bool = false,
-  is_losing: Bool = false,
-}
-
-// What the screen says about the player, or about the known solution.
-data Side { total: Int, rows: List<Row>, unfilled: List<Text>, by_letter: List<Int> }
-
-fn read_number(word: Str) -> Int { word.to_int() else panic("{word} isn't a number") }
-
-// A key's name has a space between it and any other key.
-fn write_keys(typed: Str) -> Text {
-  named = typed.replace("\t", " Tab ").replace(esc, " Esc ").replace("\r", " Enter ")
-  named.replace(backspace, "←").words().list().join(" ")
-}
-
-// Reads one line, so a name that's split over two isn't read as its key.
-fn read_keys(shown: Str) -> Text {
-  named = shown.replace("Tab", "\t").replace("Esc", esc).replace("Enter", "\r")
-  typed = named.replace("←", backspace).replace(" ", "")
-  expect write_keys(typed) == shown
-  typed
-}
-
-fn read_row(words: [Str]) -> Row {
-  Row {
-    name: words[0],
-    presses: read_number(words[1].trim_suffix("*")),
-    typed: read_keys(words[2..].join(" ")),
-    is_starred: words[1].ends_with("*"),
-  }
-}
-
-// Reads the side that's called "You" or "Known" off the screen, as a person would.
-fn read_side(screen: Str, who: Str) -> Side {
-  panel = if who == "You" { 0 } else { 1 }
-  var side = Side { total: -1, rows: [], unfilled: [], by_letter: [] }
-  for line in screen.lines() {
-    if line.starts_with("╭") {
-      // "From there" has no total.
-      if line.split_text(": ").get(panel + 1) is some(title) {
-        side.total = read_number(title.cut(' ').0)
-      }
-    } else if line.starts_with("│") {
-      words = line.split_text("│").list()[1 + 2 * panel].words().list()
-      match words {
-        [] => {}
-        ["✗", name] => side.unfilled.push(name)
-        ["✓", ..] => side.rows.push(read_row(words[1..]))
-        ["!", ..] => side.rows.push(Row { ..read_row(words[1..]), is_losing: true })
-        ["(nothing)", ..] => side.rows.push(read_row(words))
-        else => side.rows[side.rows.size - 1].typed += read_keys(words.join(" "))
-      }
-    } else if line.trim().strip_prefix(who) is some(cells) {
-      side.by_letter = cells.words().map(cell => if cell == "·" { 0 } else { read_number(cell) })
-    }
-  }
-
-  side
-}
-
-fn made_to_fit(row: Row, shortened: Str, room: Int?) -> Row {
+fn made_to_fit(row: ShownRow, shortened: Str, room: Int?) -> ShownRow {
   is_too_long = room is some(columns) and write_keys(row.typed).char_count() > columns
-  if is_too_long { Row { ..row, typed: shortened, is_starred: true } } else { row }
+  if is_too_long { ShownRow { ..row, typed: shortened, is_starred: true } } else { row }
 }
 
 // What that side should say of these keys. It leaves out the ones that are refused, and watches the
@@ -113,7 +49,7 @@ fn made_to_fit(row: Row, shortened: Str, room: Int?) -> Row {
 // that needs more columns than `room` keeps just its letters and the losing key.
 fn expected_side(start: Game, pressed: [Key], losing_at: Size? = none, room: Int? = none) -> Side {
   var side = Side { total: 0, rows: [], unfilled: [], by_letter: List.filled(26, 0) }
-  blank = Row { name: "(nothing)", presses: 0, typed: "" }
+  blank = ShownRow { name: "(nothing)", presses: 0, typed: "" }
   var game = start, row = copy blank, shortened = ""
   for key in pressed {
     orders = game.room.open_orders()
@@ -125,7 +61,9 @@ fn expected_side(start: Game, pressed: [Key], losing_at: Size? = none, room: Int
     if is_losing or key is not :fetch { row.typed += terminal_bytes([key]) }
     if is_losing or key is :letter(_) { shortened += terminal_bytes([key]) }
     if orders.first_where(at => game.room.items[at].status is :fetched) is some(at) {
-      side.rows.push(made_to_fit(Row { ..row, name: game.room.items[at].name }, shortened, room))
+      side.rows.push(
+        made_to_fit(ShownRow { ..row, name: game.room.items[at].name }, shortened, room)
+      )
       row = copy blank
       shortened = ""
     }
@@ -145,17 +83,31 @@ fn expected_side(start: Game, pressed: [Key], losing_at: Size? = none, room: Int
   side
 }
 
+// Presses these keys, gives up if that's needed, and checks both sides against the model.
+fn check_comparison(round: Round, pressed: [Key], columns: Int = 80) {
+  var app = App.new(round)
+  screen = screen_after(edit app, "{terminal_bytes(pressed)}{give_up}", (columns, 24))
+  losing_at = app.hindsight?.losing_key?.at
+  player = expected_side(round.start, pressed, losing_at, room: columns / 2 - 20)
+  known = expected_side(round.start, round.solution)
+  expect read_side(screen, :left) == player
+  expect read_side(screen, :right) == known
+  expect screen.contains("Presses {player.total} (known: {known.total})")
+  expect screen.contains("(* shortened)") == player.rows.any(row => row.is_starred)
+  expect screen.contains("quit") and not screen.contains("…")
+}
+
 // Gives up, copies the solution off the screen with Enter after each row, and plays it.
 fn check_shown_solution(number: u32, level: Level) {
   var app = new_run(number, level)
-  known = read_side(screen_after(edit app, give_up), "Known")
+  known = read_side(screen_after(edit app, give_up), :right)
   expect known == expected_side(app.round.start, app.round.solution)
 
   copied = known.rows.map(row => "{row.typed}\r").join("")
   screen = screen_after(edit app, "{restart}{copied}")
   expect screen.contains("All orders filled, in as few presses as the known solution!")
   expect screen.contains("A B C D E F G H I J K L M N O P Q R S T U V W X Y Z")
-  expect read_side(screen, "You") == known and read_side(screen, "Known") == known
+  expect read_side(screen, :left) == known and read_side(screen, :right) == known
 }
 
 test "the solution as it's shown, typed back in, wins the round" {
@@ -182,27 +134,14 @@ fn clumsy_keys(round: Round) -> List<Key> {
   pressed
 }
 
-fn letters_in(typed: Str) -> Text { typed.bytes.filter(byte => byte is 'a'..='z').utf8_lossy() }
-
-fn check_comparison(number: u32, level: Level) {
-  var app = new_run(number, level)
-  pressed = clumsy_keys(app.round)
-  screen = screen_after(edit app, "{terminal_bytes(pressed)}{give_up}")
-  shown = read_side(screen, "You")
-  player = expected_side(app.round.start, pressed, app.hindsight?.losing_key?.at, room: 20)
-  known = expected_side(app.round.start, app.round.solution)
-  expect read_side(screen, "Known") == known
-  expect screen.contains("Presses {player.total} (known: {known.total})")
-  expect shown == player
-  expect screen.contains("(* shortened)") == shown.rows.any(row => row.is_starred)
-}
-
 test "the comparison has a clumsy player's keys and counts, by order and by letter" {
-  check_comparison(u32(each(0..10)), Level(each(1..=top_level)))
+  round = Round.new(u32(each(0..10)), Level(each(1..=top_level)))
+  check_comparison(round, clumsy_keys(round))
 }
 
 test "the comparison is right for any round" (number: u32, level: Level) {
-  check_comparison(number, level)
+  round = Round.new(number, level)
+  check_comparison(round, clumsy_keys(round))
 }
 
 test "a long row still has every press" {
@@ -213,7 +152,7 @@ test "a long row still has every press" {
     ("abcfgijklmnopqruvwxyz{esc}ed", "abcfgijklmnopqruvwxyzed"),
   )
   var app = new_run(1)
-  shown = read_side(screen_after(edit app, "{typed}\r{give_up}"), "You")
+  shown = read_side(screen_after(edit app, "{typed}\r{give_up}"), :left)
   expect shown.rows.map(row => letters_in(row.typed)) == [presses]
 }
 
@@ -224,8 +163,13 @@ test "a row keeps its free keys for as long as the window has room for them" {
   var app = new_run(1)
   screen = screen_after(edit app, "{typed}\r{give_up}", (columns, 24))
   is_starred = extra > 0
-  expect read_side(screen, "You").rows == [
-    Row { name: "seeds", presses: 3, typed: if is_starred { "qed" } else { typed }, is_starred },
+  expect read_side(screen, :left).rows == [
+    ShownRow {
+      name: "seeds",
+      presses: 3,
+      typed: if is_starred { "qed" } else { typed },
+      is_starred,
+    },
   ]
   expect screen.contains("You: 3 presses (* shortened)") == is_starred
 }
@@ -249,16 +193,6 @@ fn frantic_keys(round: Round) -> List<Key> {
   pressed
 }
 
-fn check_every_press(round: Round, pressed: [Key], columns: Int) {
-  var app = App.new(round)
-  screen = screen_after(edit app, "{terminal_bytes(pressed)}{give_up}", (columns, 24))
-  losing_at = app.hindsight?.losing_key?.at
-  expect read_side(screen, "You")
-    == expected_side(round.start, pressed, losing_at, room: columns / 2 - 20)
-  expect read_side(screen, "Known") == expected_side(round.start, round.solution)
-  expect screen.contains("quit") and not screen.contains("…")
-}
-
 test "whatever is pressed, each press is shown beside its order" (
   number: u32,
   level: Level,
@@ -266,13 +200,13 @@ test "whatever is pressed, each press is shown beside its order" (
 ) {
   set_time_limit(120s)
   round = Round.new(number, level)
-  check_every_press(round, frantic_keys(round), 80 + more_columns % 16)
+  check_comparison(round, frantic_keys(round), 80 + more_columns % 16)
 }
 
 test "there's room for a whole keyboard's presses, above the longest list of orders" {
   // The last has 42 presses, which is more than two rows hold.
   round = Round.new(u32(each(0, 1, 3697)), top_level)
-  check_every_press(round, keys(alphabet.repeat(3)).flat_map(key => [key, Key.back]), 80)
+  check_comparison(round, keys(alphabet.repeat(3)).flat_map(key => [key, Key.back]))
 }
 
 test "a dealt keyboard has no more presses than the comparison has room for" (number: u32) {
@@ -281,7 +215,7 @@ test "a dealt keyboard has no more presses than the comparison has room for" (nu
 
 // The names in the player's rows that begin with "!".
 fn losing_rows(screen: Str) -> List<Text> {
-  read_side(screen, "You").rows.filter(row => row.is_losing).map(row => row.name)
+  read_side(screen, :left).rows.filter(row => row.is_losing).map(row => row.name)
 }
 
 const level_5_loss = "oc\rhf\rrp\rgl\rv\rwr\rsw\ru\tta\ren\tt\r"
@@ -318,12 +252,6 @@ test "Backspace and Tab can be losing keys too" {
   expect screen_after(edit app, "ol\rma\rut\rr{typed}{give_up}").contains(told)
 }
 
-// The lines of the left-hand panel, as they're spaced on the screen.
-fn player_lines(screen: Str) -> List<Text> {
-  lines = screen.lines().filter(line => line.starts_with("│"))
-  lines.map(line => "{line.trim_prefix("│ ").cut_text("│").0.trim_end()}")
-}
-
 test "a starred row keeps the losing key in its place, and no other free key" {
   (typed, told, row) = each(
     ("{esc}q{esc}z{esc}x{esc}", "Esc, with 4", "! (nothing)  3* Esc qzx"),
@@ -335,7 +263,7 @@ test "a starred row keeps the losing key in its place, and no other free key" {
   var app = new_run(7)
   screen = screen_after(edit app, "a\tb\rmp\r{typed}{give_up}")
   expect screen.contains("Lost at {told} presses spent.")
-  expect player_lines(screen)[..3] == ["✓ backpack   2  a Tab b", "✓ compass    2  mp", row]
+  expect panel_lines(screen, :left)[..3] == ["✓ backpack   2  a Tab b", "✓ compass    2  mp", row]
   expect screen.contains("(* shortened)")
 }
 
@@ -343,7 +271,7 @@ test "the Enter that ends a row is shown if it's the losing key" {
   var app = new_run(14)
   screen = screen_after(edit app, "tc\r{give_up}")
   expect screen.contains("Lost at Enter, with 2 presses spent.") and not screen.contains("*")
-  expect player_lines(screen)[0] == "! pitchfork  2  tc Enter"
+  expect panel_lines(screen, :left)[0] == "! pitchfork  2  tc Enter"
   expect screen_after(edit app, "\t").lines()[3].contains("││ ✓ stake      1  ←a  ")
 }
 
@@ -355,7 +283,7 @@ test "a losing Enter counts toward a row's length, and its name is never split" 
     ("bgijlmnquvwxy{esc}", "! pitchfork 15* bgijlmnquvwxytc", "                Enter"),
   )
   var app = new_run(14)
-  expect player_lines(screen_after(edit app, "{wasted}tc\r{give_up}"))[..2] == [row, next]
+  expect panel_lines(screen_after(edit app, "{wasted}tc\r{give_up}"), :left)[..2] == [row, next]
 }
 
 // Keys that leave a win until `last` is pressed, if any turn up. They follow the known solution,
@@ -384,7 +312,7 @@ fn check_loss_at(round: Round, last: Key, columns: Int) -> Bool {
   var rng = random.new(round.number)
   lost = keys_that_lose(edit rng, round, last) else return false
   strays = keys("{alphabet}<<<<<<!!>>^^^^")
-  check_every_press(round, lost + rng.sample(strays, rng.below(strays.size)), columns)
+  check_comparison(round, lost + rng.sample(strays, rng.below(strays.size)), columns)
   true
 }
 
@@ -413,15 +341,15 @@ test "no row is marked if a win was still left" {
 }
 
 // Gives up after these keys, and reads the rows of "From there".
-fn from_there(edit app: App, typed: Str) -> List<Row> {
+fn from_there(edit app: App, typed: Str) -> List<ShownRow> {
   screen = screen_after(edit app, "{typed}{give_up}\t")
   expect screen.contains("╭ From there ─") and not screen.contains("Known solution")
   expect screen.contains("Known  ") and screen.contains("quit") and not screen.contains("…")
-  read_side(screen, "Known").rows
+  read_side(screen, :right).rows
 }
 
 // Starts again, and types the keys in `before`, and then each row and its Enter.
-fn check_rows_win(edit app: App, before: Str, rows: [Row]) {
+fn check_rows_win(edit app: App, before: Str, rows: [ShownRow]) {
   _ = type_into(edit app, "{restart}{before}")
   for row in rows {
     expect app.screen is :board and row.presses == letters_in(row.typed).size
@@ -483,8 +411,8 @@ test "Tab swaps just the right-hand panel, and each comparison opens on the know
   second = screen_after(edit app, "\t")
   expect first.contains("Tab from there") and second.contains("Tab solution")
   expect second.lines()[..2] == first.lines()[..2]
-  expect read_side(second, "You") == read_side(first, "You")
-  expect read_side(second, "Known").by_letter == read_side(first, "Known").by_letter
+  expect read_side(second, :left) == read_side(first, :left)
+  expect read_side(second, :right).by_letter == read_side(first, :right).by_letter
   expect screen_after(edit app, "\t") == first
   expect screen_after(edit app, "\t{each(restart, " ")}{give_up}").contains("Known solution")
 }
