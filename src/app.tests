@@ -1,13 +1,9 @@
-// Practice, hints, going back and the next level, as a player sees them. These tests type keys into
-// the real view.
-import /test/codes { esc, give_up, go_back, hint, restart, right_arrow }
+// The next level and practice, and then going back, as a player sees them.
+import /test/codes { give_up, go_back, hint, restart, right_arrow }
+import ./attempts { first_win, nearly_lost, second_win }
 import ./keyboard { alphabet }
 import ./round { Level }
 import ./typing { new_run, screen_after, terminal_bytes, type_into }
-
-// These win rounds 1 and 2 of level 1.
-const win = "s\tm\rpi\r{esc}ed\rhe\rta\r"
-const second_win = "ten\rhe\rcl\rs\tm\rpl\r"
 
 fn check_promise(edit app: App, level: Int) {
   bottom_row = screen_after(edit app, "").lines()[23]
@@ -25,20 +21,30 @@ fn check_space_gives(edit app: App, number: Int, level: Int) {
 
 test "a win goes up a level" {
   var app = new_run(1)
-  expect not screen_after(edit app, win).contains("Practice")
+  expect not screen_after(edit app, first_win).contains("Practice")
   check_space_gives(edit app, number: 2, level: 2)
+}
+
+test "each win goes up a level until the top, and a loss doesn't" {
+  var app = new_run(u32.max_value())
+  _ = type_into(edit app, "{give_up} ")
+  expect app.round.level == 1 and app.round.number == 0 and app.screen is :board
+  for level in [2, 3, 4, 5, 5] {
+    _ = type_into(edit app, "{terminal_bytes(app.round.solution)} ")
+    expect app.round.level == level and app.game == app.round.start
+  }
 }
 
 test "a level that was won is kept after a replay is given up" {
   var app = new_run(1)
-  expect screen_after(edit app, win + restart).contains("Practice")
+  expect screen_after(edit app, first_win + restart).contains("Practice")
   expect screen_after(edit app, give_up).contains(each("You: 0 presses", "Practice"))
   check_space_gives(edit app, number: 2, level: 2)
 }
 
 test "copying the solution wins no level" {
   var app = new_run(1)
-  expect screen_after(edit app, give_up + restart + win)
+  expect screen_after(edit app, give_up + restart + first_win)
     .contains(each("You: 10 presses", "Practice"))
   check_space_gives(edit app, number: 2, level: 1)
 }
@@ -46,14 +52,14 @@ test "copying the solution wins no level" {
 test "starting again from the stockroom doesn't end an attempt" {
   var app = new_run(1)
   expect not screen_after(edit app, "th\r{restart}").contains("Practice")
-  _ = type_into(edit app, win)
+  _ = type_into(edit app, first_win)
   check_space_gives(edit app, number: 2, level: 2)
 }
 
 test "practice outlasts the help and starting again, but not the round" {
   var app = new_run(1)
   expect screen_after(edit app, "{give_up}{restart}? {restart}").contains("Practice")
-  _ = type_into(edit app, win)
+  _ = type_into(edit app, first_win)
   check_space_gives(edit app, number: 2, level: 1)
   _ = type_into(edit app, second_win)
   check_space_gives(edit app, number: 3, level: 2)
@@ -61,7 +67,7 @@ test "practice outlasts the help and starting again, but not the round" {
 
 test "a win counts for its own round alone" {
   var app = new_run(1)
-  _ = type_into(edit app, "{win} {give_up}")
+  _ = type_into(edit app, "{first_win} {give_up}")
   check_space_gives(edit app, number: 3, level: 2)
 }
 
@@ -132,7 +138,7 @@ test "the first attempt to end decides the next level, whatever follows it" (
 
 test "Ctrl-P opens the round before, at the level at which it was played" {
   var app = new_run(1)
-  expect screen_after(edit app, "{win} ").contains("Level 2/5   Round 2 ")
+  expect screen_after(edit app, "{first_win} ").contains("Level 2/5   Round 2 ")
   screen = screen_after(edit app, go_back)
   expect screen.contains("Level 1/5   Round 1 ") and screen.contains("Presses 0 (known: 10)")
   expect ["seeds", "sheets", "starch", "pins", "thimble"].all(
@@ -164,7 +170,7 @@ test "Ctrl-P drops the attempt, and leaves no search, hint or message" {
 
 test "Ctrl-P does nothing at all in the run's first round" {
   var app = new_run(3)
-  screen = screen_after(edit app, "ol\rma\rut\rr")
+  screen = screen_after(edit app, nearly_lost)
   expect screen.contains("Presses 7 ") and screen.contains("Search everything: r█")
   _ = type_into(edit app, each("", hint, right_arrow, give_up, "{give_up}\t"))
   before = copy app
@@ -188,7 +194,7 @@ test "Ctrl-P does nothing in a window that's too small" {
 }
 
 test "a round that's gone back to is practice, which neither wins a level nor loses one" {
-  (first, second, level) = each((give_up, win, 1), (win, give_up, 2))
+  (first, second, level) = each((give_up, first_win, 1), (first_win, give_up, 2))
   var app = new_run(1)
   expect screen_after(edit app, "{first} {go_back}").contains("Stockroom (Practice)")
   expect screen_after(edit app, second).contains("Practice: ")

@@ -1,9 +1,60 @@
+// What the stockroom shows, as a player sees it.
 import random
+import /test/codes { down_arrow, esc }
 import ./keyboard { alphabet }
 import ./reading { panel_lines }
 import ./round { Level, Round, top_level }
 import ./samples { keys }
-import ./typing { new_run, terminal_bytes, type_into }
+import ./typing { new_run, round_1_after, screen_after, terminal_bytes, type_into }
+
+test "the screen has the orders, the shelves and the presses in each key" {
+  expect round_1_after("")
+    .contains(each("5 to fill", "▸ seeds", "LAUNDRY", "barrow", "E ●●●  R ● "))
+}
+
+test "a search marks its matches, and says what Enter and Tab would do" {
+  var app = new_run(1)
+  expect ui.highlighted_text(type_into(edit app, "ee")).count("ee") == 2
+  expect round_1_after("ed").contains("1 match. Enter fetches the seeds.")
+  expect round_1_after("s").contains("10 matches. Tab opens SEWING.")
+}
+
+test "a key that does nothing says why" {
+  (keys, message) = each(
+    ("aa", "The A key is worn out."),
+    ("q\r", "Nothing in this list matches"),
+    ("e\r", "More than one item matches"),
+    ("z\r", "Nobody ordered the zipper."),
+    ("z\t", "No department has that"),
+    ("n\t", "just one department's name"),
+    (down_arrow, "The arrow keys died"),
+  )
+  expect round_1_after(keys).contains(message)
+}
+
+test "the player is told when no order can be reached" {
+  expect not round_1_after("qaeeeiprttcmbdd").contains("No order can be reached")
+  expect round_1_after("qaeeeiprttcmbddsshln").contains("No order can be reached")
+}
+
+test "the stuck notice is on the screen just when the game is stuck" {
+  var app = new_run(2, each(1..=top_level))
+  for letter in alphabet.chars {
+    screen = screen_after(edit app, "{letter}{letter}{letter}{esc}")
+    expect screen.contains("No order can be reached") == is_stuck(app.game)
+  }
+
+  expect is_stuck(app.game)
+}
+
+test "the largest rounds fit on 80 by 24" {
+  for number in 0..10 {
+    var app = new_run(u32(number), top_level)
+    screen = screen_after(edit app, "")
+    expect app.game.room.items.all(item => screen.contains(" {item.name} "))
+    expect screen.contains("M ●") and screen.contains("quit") and not screen.contains("…")
+  }
+}
 
 fn check_keyboard(screen: Str, app: App) {
   for letter in alphabet.bytes {

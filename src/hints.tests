@@ -1,7 +1,8 @@
-// Hints, as a player sees them. These tests type keys into the real view.
+// Hints, as a player sees them.
 import random
 import /test/codes { backspace, esc, give_up, hint, restart, up_arrow }
 import ./app { App }
+import ./attempts { first_win, in_camping, long_search, nearly_lost, stray_searches }
 import ./keyboard { alphabet }
 import ./reading { read_hint, read_keys, write_keys }
 import ./round { Level, top_level }
@@ -9,9 +10,6 @@ import ./routes { routes_to }
 import ./samples { keys }
 import ./typing { new_run, screen_after, terminal_bytes, type_into }
 import ./wins { way_to_win }
-
-// In round 3 of level 1, these leave just one way to go on.
-const nearly_lost = "ol\rma\rut\rr"
 
 fn hint_after(edit app: App, typed: Str) -> Text { read_hint(screen_after(edit app, typed)) }
 
@@ -75,19 +73,10 @@ test "a hint that shows no keys doesn't tell when the right one is typed" {
   expect hint_after(edit app, "{nearly_lost}{hint}n") == ""
 }
 
-// In round 10 of level 1, none of this search is of any use.
-const long_search = "qzxjvyfgwkbuhmdpcnlrsion"
-
 test "a hint clears a whole search with one Esc" {
   var app = new_run(10)
   expect hint_after(edit app, "{long_search}{hint}{hint}") == "Hint: stake: Esc ta Enter"
   expect hint_after(edit app, esc) == "Hint: stake: ta Enter"
-}
-
-test "so does \"From there\"" {
-  var app = new_run(10)
-  lines = screen_after(edit app, "{long_search}{hint}{hint}{give_up}\t").lines()
-  expect lines[3].contains("││ ✓ stake      2  Esc ta  ") and lines[4].contains("││ ✓ ")
 }
 
 test "Backspaces stay for one letter, for part of a search and in a department" {
@@ -95,7 +84,7 @@ test "Backspaces stay for one letter, for part of a search and in a department" 
     (10, "qz", "Hint: mower: Esc mo Enter"),
     (10, "q", "Hint: mower: ←mo Enter"),
     (10, "tqz", "Hint: stake: ←←a Enter"),
-    (7, "a\tb\rmp\rqz", "Hint: map: ←←ap Enter"),
+    (7, "{in_camping}qz", "Hint: map: ←←ap Enter"),
   )
   var app = new_run(u32(number))
   expect hint_after(edit app, "{typed}{hint}{hint}") == shown
@@ -141,36 +130,20 @@ fn expected_hint(game: Game) -> Fetch? {
   }
 }
 
-// Checks the hint on the screen, and the first row of "From there", if a win is left.
-fn check_next_keys(start: App) {
-  expected = expected_hint(start.game) else return
-  var app = copy start
-  prefix = "Hint: {app.game.room.items[expected.order].name}: "
-  shown = hint_after(edit app, "{hint}{hint}")
-  expect shown == prefix + write_keys(terminal_bytes(expected.keys))
-
-  _ = type_into(edit app, give_up)
-  expect app.hindsight?.way.first() == expected
-}
-
 test "one Esc stands for the Backspaces just where it should" (number: u32, level: Level) {
   set_time_limit(120s)
-  var app = new_run(number, level), rng = random.new(number)
-  solution = copy app.round.solution
-  _ = type_into(edit app, terminal_bytes(solution[..rng.below(solution.size)]))
-  if rng.below(2) == 0 { _ = type_into(edit app, esc) }
-
-  // The known solution can do without these letters.
-  strays = keys(alphabet).filter(key => not solution.has(key))
-  for key in rng.sample(strays, 3) {
-    _ = type_into(edit app, terminal_bytes([key]))
-    check_next_keys(app)
+  var runs = stray_searches(number, level)
+  for edit app in runs {
+    expected = expected_hint(app.game) else continue
+    name = app.game.room.items[expected.order].name
+    expect hint_after(edit app, "{hint}{hint}")
+      == "Hint: {name}: {write_keys(terminal_bytes(expected.keys))}"
   }
 }
 
 test "hints in practice don't take back a level, and Ctrl-T does nothing in the comparison" {
   var app = new_run(1)
-  won = screen_after(edit app, "s\tm\rpi\r{esc}ed\rhe\rta\r")
+  won = screen_after(edit app, first_win)
   expect screen_after(edit app, "\t{hint}") == won
   expect not screen_after(edit app, restart).contains("Hint")
   follow_hints(edit app)
@@ -202,12 +175,4 @@ test "following the hints wins from wherever a win is left" (number: u32, level:
   }
 
   follow_hints(edit app)
-}
-
-test "the help and the bottom row list Ctrl-T, and the help says what it costs" {
-  var app = new_run(u32.max_value(), top_level)
-  expect screen_after(edit app, "{hint}{hint}").lines()[23].trim()
-    == "Enter fetch Tab open Esc back ^T hint ^R restart ^G give up ^Q quit ? help"
-  expect hint_after(edit app, "").ends_with(" Enter")
-  expect screen_after(edit app, "?").contains(each("Ctrl-T ", "doesn't go up a level."))
 }

@@ -4,6 +4,7 @@ import system { FakeEnv, FakeLog, FakeStdin, FakeStdout }
 import unix { FakeTerminal }
 import extra/tui
 import /test/codes { ctrl_c, esc, quit, restart }
+import ./attempts { in_camping }
 import ./typing { terminal_bytes }
 
 with Env = FakeEnv.new(),
@@ -62,9 +63,6 @@ test "Esc and a quick letter are two keys" {
   expect main() == 0 and Stdout.out.contains("Fetched the seeds.")
 }
 
-// In round 7 of level 1, this leaves CAMPING open.
-const in_camping = " a\tb\rmp\r"
-
 // Runs the program for five seconds, and gives the last screen that it drew.
 fn last_screen() -> Text {
   Stdin.after(5s, quit)
@@ -83,7 +81,7 @@ test "the parts of a key's code count as separate keys if they arrive well apart
     ("{esc}[", 80ms, "D", "CAMPING: d█", 5),
   )
   Env.arguments = ["7"]
-  Stdin.after(1s, "{in_camping}{first}")
+  Stdin.after(1s, " {in_camping}{first}")
   Stdin.after(1s + gap, second)
   screen = last_screen()
   expect screen.contains("Search {search}") and screen.contains("Presses {presses} ")
@@ -92,7 +90,7 @@ test "the parts of a key's code count as separate keys if they arrive well apart
 test "after an arrow that arrived in parts, Ctrl-R gets the round back at no cost in level" {
   run_as_written()
   Env.arguments = ["7"]
-  Stdin.after(1s, "{in_camping}{esc}")
+  Stdin.after(1s, " {in_camping}{esc}")
   Stdin.after(1s + 80ms, "[D")
   Stdin.after(2s, "{restart}{terminal_bytes(Round.new(7, 1).solution)}")
   expect last_screen().contains("next round (level 2)")

@@ -1,11 +1,13 @@
+// What the comparison shows, as a player sees it. "From there" has from_there.tests.
 import random
 import /test/codes { backspace, esc, give_up, restart }
 import ./app { App }
+import ./attempts { clumsy_keys, frantic_keys, in_camping, level_5_loss, nearly_lost }
 import ./reading { ShownRow, Side, letters_in, panel_lines, read_side, write_keys }
 import ./round { Level, Round, top_level }
 import ./routes { routes_to }
 import ./samples { keys, small_game }
-import ./typing { new_run, screen_after, terminal_bytes, type_into }
+import ./typing { new_run, round_1_after, screen_after, terminal_bytes }
 import ./wins { way_to_win }
 
 test "each press is put down to the order that it came before, or else to nothing" {
@@ -14,6 +16,18 @@ test "each press is put down to the order that it came before, or else to nothin
     Trip { order: "pot", keys: keys("g>p") },
     Trip { order: none, keys: keys("^s") },
   ]
+}
+
+test "the last fetch brings up the comparison, which counts erased letters and outlasts stray keys" {
+  screen = round_1_after("q{backspace}{terminal_bytes(Round.new(1, 1).solution)}\rx")
+  expect screen.contains(each("You: 11 presses", "Known solution: 10 presses", "1 press more"))
+  expect screen.contains("thimble    3  q←s Tab m") and screen.contains("thimble    2  s Tab m")
+}
+
+test "giving up brings up the comparison too" {
+  screen = round_1_after("ed\rq{give_up}")
+  expect screen.contains(each("4 orders went unfilled", "✗ pins", "(nothing)  1  q", "s Tab m"))
+  expect screen.contains("You    · · · 1 1 · ") and screen.contains("Known  1 · · 1 2 · ")
 }
 
 test "the verdict says how the presses compare" {
@@ -118,22 +132,6 @@ test "the solution as it's shown wins any round" (number: u32, level: Level) {
   check_shown_solution(number, level)
 }
 
-// Some or all of the known solution, with slips that are erased and a few stray keys.
-fn clumsy_keys(round: Round) -> List<Key> {
-  var rng = random.new(round.number), pressed = List<Key>()
-  strays = keys("aeqz<!>^")
-  for key in round.solution.first_items(rng.below(2 * round.solution.size)) {
-    if rng.below(8) == 0 {
-      pressed.extend([Key.letter(Letter('a' + rng.below(26))), :erase])
-    }
-
-    if rng.below(16) == 0 { pressed.push(strays[rng.below(strays.size)]) }
-    pressed.push(key)
-  }
-
-  pressed
-}
-
 test "the comparison has a clumsy player's keys and counts, by order and by letter" {
   round = Round.new(u32(each(0..10)), Level(each(1..=top_level)))
   check_comparison(round, clumsy_keys(round))
@@ -174,25 +172,6 @@ test "a row keeps its free keys for as long as the window has room for them" {
   expect screen.contains("You: 3 presses (* shortened)") == is_starred
 }
 
-// The known solution, with bursts of other keys between its orders. Any of those may be held down.
-fn frantic_keys(round: Round) -> List<Key> {
-  var rng = random.new(round.number), pressed = List<Key>()
-  letters = keys(alphabet).filter(key => rng.below(8) == 0 or not round.solution.has(key))
-  strays = letters + keys("<<<!>^")
-  for key in round.solution {
-    pressed.push(key)
-    if key is not :fetch or rng.below(3) > 0 { continue }
-
-    for _ in 0..rng.below(1 << rng.below(8)) {
-      pressed.grow_by(1 + rng.below(5), strays[rng.below(strays.size)])
-    }
-
-    pressed.grow_by(rng.below(40), :erase)
-  }
-
-  pressed
-}
-
 test "whatever is pressed, each press is shown beside its order" (
   number: u32,
   level: Level,
@@ -201,6 +180,12 @@ test "whatever is pressed, each press is shown beside its order" (
   set_time_limit(120s)
   round = Round.new(number, level)
   check_comparison(round, frantic_keys(round), 80 + more_columns % 16)
+}
+
+test "the longest comparison fits on 80 by 24" {
+  var app = new_run(1, top_level)
+  screen = screen_after(edit app, "q{give_up}")
+  expect screen.contains("Known  ") and screen.contains("quit") and not screen.contains("…")
 }
 
 test "there's room for a whole keyboard's presses, above the longest list of orders" {
@@ -218,15 +203,13 @@ fn losing_rows(screen: Str) -> List<Text> {
   read_side(screen, :left).rows.filter(row => row.is_losing).map(row => row.name)
 }
 
-const level_5_loss = "oc\rhf\rrp\rgl\rv\rwr\rsw\ru\tta\ren\tt\r"
-
 test "the comparison tells the losing key, and marks its row" {
   (number, level, typed, told, name) = each(
     (4, 1, "y\rbi\rbu\r", "2 orders went unfilled. Lost at Enter, with 5 presses spent.", "bucket"),
     (
       7,
       1,
-      "a\tb\rmp\r{esc}",
+      "{in_camping}{esc}",
       "3 orders went unfilled. Lost at Esc, with 4 presses spent.",
       "(nothing)",
     ),
@@ -240,7 +223,7 @@ test "the comparison tells the losing key, and marks its row" {
 
 test "a losing key after the last fetch has a row, even with no presses" {
   var app = new_run(7)
-  expect screen_after(edit app, "a\tb\rmp\r{esc}{give_up}").contains("│ ! (nothing)  0  Esc ")
+  expect screen_after(edit app, "{in_camping}{esc}{give_up}").contains("│ ! (nothing)  0  Esc ")
 }
 
 test "Backspace and Tab can be losing keys too" {
@@ -249,7 +232,7 @@ test "Backspace and Tab can be losing keys too" {
     ("\t", "Lost at Tab, with 7 presses spent."),
   )
   var app = new_run(3)
-  expect screen_after(edit app, "ol\rma\rut\rr{typed}{give_up}").contains(told)
+  expect screen_after(edit app, "{nearly_lost}{typed}{give_up}").contains(told)
 }
 
 test "a starred row keeps the losing key in its place, and no other free key" {
@@ -261,7 +244,7 @@ test "a starred row keeps the losing key in its place, and no other free key" {
     ("p{esc}q{esc}z{esc}x{esc}", "P, with 5", "! (nothing)  4* pqzx"),
   )
   var app = new_run(7)
-  screen = screen_after(edit app, "a\tb\rmp\r{typed}{give_up}")
+  screen = screen_after(edit app, "{in_camping}{typed}{give_up}")
   expect screen.contains("Lost at {told} presses spent.")
   expect panel_lines(screen, :left)[..3] == ["✓ backpack   2  a Tab b", "✓ compass    2  mp", row]
   expect screen.contains("(* shortened)")
@@ -338,87 +321,4 @@ test "no row is marked if a win was still left" {
   screen = screen_after(edit app, "th\r{give_up}")
   expect screen.lines()[1].trim() == "4 orders went unfilled. A win was still left."
   expect not screen.contains("!")
-}
-
-// Gives up after these keys, and reads the rows of "From there".
-fn from_there(edit app: App, typed: Str) -> List<ShownRow> {
-  screen = screen_after(edit app, "{typed}{give_up}\t")
-  expect screen.contains("╭ From there ─") and not screen.contains("Known solution")
-  expect screen.contains("Known  ") and screen.contains("quit") and not screen.contains("…")
-  read_side(screen, :right).rows
-}
-
-// Starts again, and types the keys in `before`, and then each row and its Enter.
-fn check_rows_win(edit app: App, before: Str, rows: [ShownRow]) {
-  _ = type_into(edit app, "{restart}{before}")
-  for row in rows {
-    expect app.screen is :board and row.presses == letters_in(row.typed).size
-    _ = type_into(edit app, "{row.typed}\r")
-    expect app.notice == :fetched(row.name)
-  }
-
-  expect app.game.is_won()
-}
-
-test "\"From there\" wins from just before the losing key, or from where the player gave up" {
-  (number, level, before, after, count) = each(
-    (4, 1, "y\rbi\rbu", "\r", 3),
-    (7, 1, "a\tb\rmp\r", esc, 3),
-    (5, 1, "", "es\rta\rbl\rnd\r", 5),
-    (1, 1, "th\r", "", 4),
-    (1, 5, "oc", level_5_loss[2..], 12),
-  )
-  var app = new_run(u32(number), Level(level))
-  rows = from_there(edit app, "{before}{after}")
-  expect rows.size == count
-  check_rows_win(edit app, before, rows)
-}
-
-test "\"From there\" starts from the search and the list as they were" {
-  (number, typed, row) = each(
-    (4, "y\rbi\rbu\r", "││ ✓ label      2  ←el  "),
-    (7, "a\tb\rmp\r{esc}", "││ ✓ map        2  ap  "),
-  )
-  var app = new_run(u32(number))
-  expect screen_after(edit app, "{typed}{give_up}\t").lines()[3].contains(row)
-}
-
-test "\"From there\" wins after any attempt" (number: u32, level: Level, is_frantic: Bool) {
-  set_time_limit(120s)
-  var app = new_run(number, level)
-  pressed = if is_frantic { frantic_keys(app.round) } else { clumsy_keys(app.round) }
-  _ = type_into(edit app, terminal_bytes(pressed))
-  if app.game.is_won() { return }
-
-  rows = from_there(edit app, "")
-  history = copy app.game.history
-  safe = app.hindsight?.losing_key?.at else history.size
-  check_rows_win(edit app, terminal_bytes(history[..safe]), rows)
-}
-
-test "a long row of \"From there\" keeps every key" {
-  // The search's first letter is kept, so the rest need Backspaces.
-  before = "s\tm\rpi\r{esc}ed\rhe\rtbcfgjklnoqruvwxyzeds"
-  var app = new_run(1)
-  rows = from_there(edit app, before)
-  expect rows.size == 1 and rows[0].typed.size > 20
-  check_rows_win(edit app, before, rows)
-}
-
-test "Tab swaps just the right-hand panel, and each comparison opens on the known solution" {
-  var app = new_run(4)
-  first = screen_after(edit app, "y\rbi\rbu\r{give_up}")
-  second = screen_after(edit app, "\t")
-  expect first.contains("Tab from there") and second.contains("Tab solution")
-  expect second.lines()[..2] == first.lines()[..2]
-  expect read_side(second, :left) == read_side(first, :left)
-  expect read_side(second, :right).by_letter == read_side(first, :right).by_letter
-  expect screen_after(edit app, "\t") == first
-  expect screen_after(edit app, "\t{each(restart, " ")}{give_up}").contains("Known solution")
-}
-
-test "after a win, Tab does nothing" {
-  var app = new_run(1)
-  won = screen_after(edit app, terminal_bytes(app.round.solution))
-  expect screen_after(edit app, "\t") == won and not won.contains("Tab from there")
 }

@@ -1,26 +1,15 @@
+// What each of the terminal's keys does on each screen, windows that are too small, and the help.
 import random
 import /test/codes {
-  backspace, ctrl_a, ctrl_h, down_arrow, esc, give_up, go_back, hint, left_arrow, paste_end,
-  paste_start, restart, right_arrow, up_arrow,
+  backspace, ctrl_a, ctrl_h, esc, give_up, go_back, hint, left_arrow, paste_end, paste_start,
+  restart, right_arrow, up_arrow,
 }
 import ./catalog { deal_stockroom }
 import ./game { Game }
 import ./keyboard { Keyboard, alphabet, spell }
+import ./reading { read_hint }
 import ./round { Round }
-import ./routes { is_stuck }
 import ./typing { new_run, round_1_after, screen_after, terminal_bytes, type_into }
-
-test "the screen has the orders, the shelves and the presses in each key" {
-  expect round_1_after("")
-    .contains(each("5 to fill", "▸ seeds", "LAUNDRY", "barrow", "E ●●●  R ● "))
-}
-
-test "a search marks its matches, and says what Enter and Tab would do" {
-  var app = new_run(1)
-  expect ui.highlighted_text(type_into(edit app, "ee")).count("ee") == 2
-  expect round_1_after("ed").contains("1 match. Enter fetches the seeds.")
-  expect round_1_after("s").contains("10 matches. Tab opens SEWING.")
-}
 
 test "Enter fetches, Tab opens and Esc goes back" {
   fetched = round_1_after(each("s\tm\r", "S\tM\r"))
@@ -35,17 +24,12 @@ test "Backspace takes the letter off the search, and leaves its key worn" {
   expect erased.contains(each(": e█", "E ●●○", "D ●○", "Presses 2 "))
 }
 
-test "a key that does nothing says why" {
-  (keys, message) = each(
-    ("aa", "The A key is worn out."),
-    ("q\r", "Nothing in this list matches"),
-    ("e\r", "More than one item matches"),
-    ("z\r", "Nobody ordered the zipper."),
-    ("z\t", "No department has that"),
-    ("n\t", "just one department's name"),
-    (down_arrow, "The arrow keys died"),
-  )
-  expect round_1_after(keys).contains(message)
+test "each letter, small or capital, wears its own key" {
+  at = each(0..26)
+  letters = each(alphabet, alphabet.upper_ascii())
+  var app = new_run(1)
+  _ = type_into(edit app, letters[at..=at])
+  expect app.game.history == [Key.letter(Letter('a' + at))]
 }
 
 test "arrows, digits, other alphabets and pastes don't reach the search" {
@@ -54,22 +38,8 @@ test "arrows, digits, other alphabets and pastes don't reach the search" {
   expect app.game == app.round.start
 }
 
-test "the player is told when no order can be reached" {
-  expect not round_1_after("qaeeeiprttcmbdd").contains("No order can be reached")
-  expect round_1_after("qaeeeiprttcmbddsshln").contains("No order can be reached")
-}
-
 test "Ctrl-R puts back the orders along with the presses" {
   expect round_1_after("ed\rs\t{restart}") == round_1_after("")
-}
-
-test "the largest rounds fit on 80 by 24" {
-  for number in 0..10 {
-    var app = new_run(u32(number), top_level)
-    screen = screen_after(edit app, "")
-    expect app.game.room.items.all(item => screen.contains(" {item.name} "))
-    expect screen.contains("M ●") and screen.contains("quit") and not screen.contains("…")
-  }
 }
 
 test "a window that's too small spends no presses" {
@@ -81,61 +51,6 @@ test "a window that's too small spends no presses" {
 test "a screen of any size can be drawn" (columns: u8, rows: u8) {
   var app = new_run(1)
   _ = type_into(edit app, "e", (Int(columns), Int(rows)))
-}
-
-test "the last fetch brings up the comparison, which counts erased letters and outlasts stray keys" {
-  screen = round_1_after("q{backspace}{terminal_bytes(Round.new(1, 1).solution)}\rx")
-  expect screen.contains(each("You: 11 presses", "Known solution: 10 presses", "1 press more"))
-  expect screen.contains("thimble    3  q←s Tab m") and screen.contains("thimble    2  s Tab m")
-}
-
-test "giving up brings up the comparison too" {
-  screen = round_1_after("ed\rq{give_up}")
-  expect screen.contains(each("4 orders went unfilled", "✗ pins", "(nothing)  1  q", "s Tab m"))
-  expect screen.contains("You    · · · 1 1 · ") and screen.contains("Known  1 · · 1 2 · ")
-}
-
-test "each win goes up a level until the top, and a loss doesn't" {
-  var app = new_run(u32.max_value())
-  _ = type_into(edit app, "{give_up} ")
-  expect app.round.level == 1 and app.round.number == 0 and app.screen is :board
-  for level in [2, 3, 4, 5, 5] {
-    _ = type_into(edit app, "{terminal_bytes(app.round.solution)} ")
-    expect app.round.level == level and app.game == app.round.start
-  }
-}
-
-test "the longest comparison fits on 80 by 24" {
-  var app = new_run(1, top_level)
-  screen = screen_after(edit app, "q{give_up}")
-  expect screen.contains("Known  ") and screen.contains("quit") and not screen.contains("…")
-}
-
-test "reading the help costs nothing, and leaves the round as it was" {
-  help = round_1_after("?")
-  expect help.contains("Every round can be won.") and not help.contains("…")
-  expect round_1_after("s\tp?abc{each(" ", "?", "\r", esc)}") == round_1_after("s\tp")
-}
-
-test "the help says which win goes up a level" {
-  expect round_1_after("?").contains("Only a win before you've seen the solution goes up a level.")
-}
-
-test "the whole help fits and lists Ctrl-P, which does nothing there" {
-  help = round_1_after("{give_up} ?")
-  expect (story.lines() + tips.lines()).all(line => help.contains(line))
-  expect controls.all(((key, action)) => help.contains(key.pad_end(12) + action))
-  expect help.contains(each("Ctrl-P ", "╰──", "Space to the stockroom")) and not help.contains("…")
-  expect round_1_after("{give_up} ?{go_back}") == help
-  expect round_1_after("{give_up} ?{go_back} ").contains(each("Round 2 ", "5 to fill"))
-}
-
-test "each letter, small or capital, wears its own key" {
-  at = each(0..26)
-  letters = each(alphabet, alphabet.upper_ascii())
-  var app = new_run(1)
-  _ = type_into(edit app, letters[at..=at])
-  expect app.game.history == [Key.letter(Letter('a' + at))]
 }
 
 type Action = game(Key) | solve | arrow | question_mark | space | hint | restart | give_up | go_back
@@ -197,14 +112,31 @@ test "in a burst of keys, each acts once, on the screen that the one before it l
   expect app == expected
 }
 
-test "the stuck notice is on the screen just when the game is stuck" {
-  var app = new_run(2, each(1..=top_level))
-  for letter in alphabet.chars {
-    screen = screen_after(edit app, "{letter}{letter}{letter}{esc}")
-    expect screen.contains("No order can be reached") == is_stuck(app.game)
-  }
+test "reading the help costs nothing, and leaves the round as it was" {
+  help = round_1_after("?")
+  expect help.contains("Every round can be won.") and not help.contains("…")
+  expect round_1_after("s\tp?abc{each(" ", "?", "\r", esc)}") == round_1_after("s\tp")
+}
 
-  expect is_stuck(app.game)
+test "the help says which win goes up a level" {
+  expect round_1_after("?").contains("Only a win before you've seen the solution goes up a level.")
+}
+
+test "the help and the bottom row list Ctrl-T, and the help says what it costs" {
+  var app = new_run(u32.max_value(), top_level)
+  expect screen_after(edit app, "{hint}{hint}").lines()[23].trim()
+    == "Enter fetch Tab open Esc back ^T hint ^R restart ^G give up ^Q quit ? help"
+  expect read_hint(screen_after(edit app, "")).ends_with(" Enter")
+  expect screen_after(edit app, "?").contains(each("Ctrl-T ", "doesn't go up a level."))
+}
+
+test "the whole help fits and lists Ctrl-P, which does nothing there" {
+  help = round_1_after("{give_up} ?")
+  expect (story.lines() + tips.lines()).all(line => help.contains(line))
+  expect controls.all(((key, action)) => help.contains(key.pad_end(12) + action))
+  expect help.contains(each("Ctrl-P ", "╰──", "Space to the stockroom")) and not help.contains("…")
+  expect round_1_after("{give_up} ?{go_back}") == help
+  expect round_1_after("{give_up} ?{go_back} ").contains(each("Round 2 ", "5 to fill"))
 }
 
 // The search that the help quotes for a key, and the name that it says that search finds.
