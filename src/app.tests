@@ -1,9 +1,9 @@
 // The next level and practice, and then going back, as a player sees them.
 import /test/codes { give_up, go_back, hint, restart, right_arrow }
-import ./attempts { first_win, nearly_lost, second_win }
+import ./helpers/attempts { first_win, nearly_lost, second_win }
+import ./helpers/typing { new_run, screen_after, terminal_bytes, type_into }
 import ./keyboard { alphabet }
 import ./round { Level }
-import ./typing { new_run, screen_after, terminal_bytes, type_into }
 
 fn check_promise(edit app: App, level: Int) {
   bottom_row = screen_after(edit app, "").lines()[23]

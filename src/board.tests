@@ -1,11 +1,11 @@
 // What the stockroom shows, as a player sees it.
 import random
 import /test/codes { down_arrow, esc }
+import ./helpers/reading { panel_lines }
+import ./helpers/samples { keys }
+import ./helpers/typing { new_run, round_1_after, screen_after, terminal_bytes, type_into }
 import ./keyboard { alphabet }
-import ./reading { panel_lines }
 import ./round { Level, Round, top_level }
-import ./samples { keys }
-import ./typing { new_run, round_1_after, screen_after, terminal_bytes, type_into }
 
 test "the screen has the orders, the shelves and the presses in each key" {
   expect round_1_after("")

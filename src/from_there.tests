@@ -1,13 +1,13 @@
 // "From there", which the comparison offers after giving up, as a player sees it.
 import /test/codes { esc, give_up, hint, restart }
 import ./app { App }
-import ./attempts {
+import ./helpers/attempts {
   clumsy_keys, frantic_keys, in_camping, level_5_loss, long_search, long_search_for_starch,
   stray_searches,
 }
-import ./reading { ShownRow, letters_in, read_hint, read_side, write_keys }
+import ./helpers/reading { ShownRow, letters_in, read_hint, read_side, write_keys }
+import ./helpers/typing { new_run, screen_after, terminal_bytes, type_into }
 import ./round { Level }
-import ./typing { new_run, screen_after, terminal_bytes, type_into }
 
 test "Tab swaps just the right-hand panel, and each comparison opens on the known solution" {
   var app = new_run(4)

@@ -1,4 +1,4 @@
-import ./samples { keys, small_game }
+import ./helpers/samples { keys, small_game }
 
 test "the sole match is fetched, and the search starts again" {
   game = small_game("ck", "ck!")

@@ -1,7 +1,7 @@
 import random
+import ./helpers/samples { keys }
 import ./keyboard { alphabet }
 import ./round { Level }
-import ./samples { keys }
 
 test "the losing key is the first after which there's no way to win" (number: u32, level: Level) {
   set_time_limit(120s)

@@ -2,13 +2,13 @@
 import random
 import /test/codes { backspace, esc, give_up, hint, restart, up_arrow }
 import ./app { App }
-import ./attempts { first_win, in_camping, long_search, nearly_lost, stray_searches }
+import ./helpers/attempts { first_win, in_camping, long_search, nearly_lost, stray_searches }
+import ./helpers/reading { read_hint, read_keys, write_keys }
+import ./helpers/samples { keys }
+import ./helpers/typing { new_run, screen_after, terminal_bytes, type_into }
 import ./keyboard { alphabet }
-import ./reading { read_hint, read_keys, write_keys }
 import ./round { Level, top_level }
 import ./routes { routes_to }
-import ./samples { keys }
-import ./typing { new_run, screen_after, terminal_bytes, type_into }
 import ./wins { way_to_win }
 
 fn hint_after(edit app: App, typed: Str) -> Text { read_hint(screen_after(edit app, typed)) }

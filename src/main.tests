@@ -4,8 +4,8 @@ import system { FakeEnv, FakeLog, FakeStdin, FakeStdout }
 import unix { FakeTerminal }
 import extra/tui
 import /test/codes { ctrl_c, esc, quit, restart }
-import ./attempts { in_camping }
-import ./typing { terminal_bytes }
+import ./helpers/attempts { in_camping }
+import ./helpers/typing { terminal_bytes }
 
 with Env = FakeEnv.new(),
   Log = FakeLog.new(),

@@ -1,4 +1,4 @@
-import ./samples { small_stockroom }
+import ./helpers/samples { small_stockroom }
 
 fn check_small_plan(seed: u32) {
   var rng = random.new(seed), game = Game.new(small_stockroom(), Keyboard.new(max_presses))

@@ -2,12 +2,12 @@
 import random
 import /test/codes { backspace, esc, give_up, restart }
 import ./app { App }
-import ./attempts { clumsy_keys, frantic_keys, in_camping, level_5_loss, nearly_lost }
-import ./reading { ShownRow, Side, letters_in, panel_lines, read_side, write_keys }
+import ./helpers/attempts { clumsy_keys, frantic_keys, in_camping, level_5_loss, nearly_lost }
+import ./helpers/reading { ShownRow, Side, letters_in, panel_lines, read_side, write_keys }
+import ./helpers/samples { keys, small_game }
+import ./helpers/typing { new_run, round_1_after, screen_after, terminal_bytes }
 import ./round { Level, Round, top_level }
 import ./routes { routes_to }
-import ./samples { keys, small_game }
-import ./typing { new_run, round_1_after, screen_after, terminal_bytes }
 import ./wins { way_to_win }
 
 test "each press is put down to the order that it came before, or else to nothing" {

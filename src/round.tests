@@ -1,7 +1,7 @@
 import codec
 import sha256
-import ./samples { keys, small_game }
-import ./typing { terminal_bytes }
+import ./helpers/samples { keys, small_game }
+import ./helpers/typing { terminal_bytes }
 
 // Plays a round's solution by the spec's words, with none of the game's own rules.
 fn check_solution(round: Round) {

@@ -1,7 +1,7 @@
 import random
+import ./helpers/samples { keys, small_game }
 import ./keyboard { Keyboard, alphabet }
 import ./round { Level, Round, top_level }
-import ./samples { keys, small_game }
 
 const hacksaw = 0
 const saw = 2

@@ -1,4 +1,4 @@
-import ./samples { small_stockroom }
+import ./helpers/samples { small_stockroom }
 
 test "a fragment is a run of letters from anywhere in a name" {
   room = small_stockroom()

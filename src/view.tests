@@ -6,10 +6,10 @@ import /test/codes {
 }
 import ./catalog { deal_stockroom }
 import ./game { Game }
+import ./helpers/reading { read_hint }
+import ./helpers/typing { new_run, round_1_after, screen_after, terminal_bytes, type_into }
 import ./keyboard { Keyboard, alphabet, spell }
-import ./reading { read_hint }
 import ./round { Round }
-import ./typing { new_run, round_1_after, screen_after, terminal_bytes, type_into }
 
 test "Enter fetches, Tab opens and Esc goes back" {
   fetched = round_1_after(each("s\tm\r", "S\tM\r"))

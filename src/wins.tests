@@ -1,7 +1,7 @@
 import random
+import ./helpers/samples { keys, small_game }
 import ./keyboard { Keyboard, Letter, alphabet }
 import ./round { Level, Round, top_level }
-import ./samples { keys, small_game }
 
 fn keys_to_win(game: Game) -> List<Key>? {
   (try way_to_win(game)).flat_map(fetch => copy fetch.keys)

@@ -2,10 +2,10 @@
 import extra/term_ui as ui
 import extra/tui
 import /test/codes { backspace, esc }
-import ./app { App }
-import ./keyboard { Key }
-import ./round { Level, Round }
-import ./view
+import ../app { App }
+import ../keyboard { Key }
+import ../round { Level, Round }
+import ../view
 
 // A run that begins in this round, with the stockroom showing.
 pub fn new_run(number: u32, level: Level = 1) -> App { App.new(Round.new(number, level)) }

@@ -1,7 +1,7 @@
 // A small stockroom and a shorthand for keys, which the other tests share.
-import ./game { Game }
-import ./keyboard { Key, Keyboard, Letter }
-import ./stockroom { Item, Stockroom }
+import ../game { Game }
+import ../keyboard { Key, Keyboard, Letter }
+import ../stockroom { Item, Stockroom }
 
 // "saw" is inside "hacksaw" on the same shelf, and "pot" is inside "teapot" on another.
 pub fn small_stockroom() -> Stockroom {

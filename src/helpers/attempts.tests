@@ -1,9 +1,9 @@
 // Attempts that the tests of several subjects play. A round is of level 1 unless it says otherwise.
 import random
 import /test/codes { esc }
-import ./app { App }
-import ./keyboard { Key, Letter, alphabet }
-import ./round { Level, Round }
+import ../app { App }
+import ../keyboard { Key, Letter, alphabet }
+import ../round { Level, Round }
 import ./samples { keys }
 import ./typing { new_run, terminal_bytes, type_into }
 
