@@ -1,7 +1,8 @@
 // What the stockroom shows, as a player sees it.
 import random
-import /test/codes { down_arrow, esc }
-import ./helpers/reading { panel_lines }
+import /test/codes { down_arrow, esc, up_arrow }
+import ./helpers/attempts { nearly_lost }
+import ./helpers/reading { Panel, panel_lines }
 import ./helpers/samples { keys }
 import ./helpers/typing { new_run, round_1_after, screen_after, terminal_bytes, type_into }
 import ./keyboard { alphabet }
@@ -17,6 +18,38 @@ test "a search marks its matches, and says what Enter and Tab would do" {
   expect ui.highlighted_text(type_into(edit app, "ee")).count("ee") == 2
   expect round_1_after("ed").contains("1 match. Enter fetches the seeds.")
   expect round_1_after("s").contains("10 matches. Tab opens SEWING.")
+}
+
+// The words of a panel, with a dash in place of each letter that's in another style.
+fn words_in_style(frame: tui.Frame, panel: Panel, is_kept: fn(Style) -> Bool) -> List<Text> {
+  var screen = ""
+  for line in frame.runs() {
+    for piece in line {
+      for char in piece.text.chars {
+        is_letter = char.lower_ascii() is 'a'..='z'
+        screen.push_char(if is_letter and not is_kept(piece.style) { '-' } else { char })
+      }
+    }
+
+    screen.add("\n")
+  }
+
+  panel_lines(screen, panel).join(" ").words().map(word => "{word}").filter(word => word != "▸")
+}
+
+test "what a search doesn't match is dim, and so is a worn-out letter in the orders" {
+  var app = new_run(1)
+  frame = type_into(edit app, "s\th")
+  bright = words_in_style(frame, :right, style => not style.dim)
+  expect bright.filter(word => word.trim_chars("-") != "") == ["SEWING", "hook", "thimble"]
+  expect words_in_style(frame, :right, style => style.bold)[..3] == ["------", "-------", "SEWING"]
+
+  reversed = words_in_style(frame, :right, style => style.reverse)
+  expect reversed.filter(word => word.trim_chars("-") != "") == ["h---", "-h-----"]
+
+  worn_out = "5 -- ---- ----- -h---- -----h ---- -h-----"
+  expect words_in_style(frame, :left, style => style.dim).join(" ") == worn_out
+  expect words_in_style(frame, :left, style => style.color is :red).join(" ") == worn_out
 }
 
 test "a key that does nothing says why" {
@@ -35,6 +68,14 @@ test "a key that does nothing says why" {
 test "the player is told when no order can be reached" {
   expect not round_1_after("qaeeeiprttcmbdd").contains("No order can be reached")
   expect round_1_after("qaeeeiprttcmbddsshln").contains("No order can be reached")
+}
+
+test "the stuck notice takes the place of an arrow's or a worn-out letter's message" {
+  var app = new_run(3)
+  stuck = type_into(edit app, "{nearly_lost}c\r")
+  expect stuck.text()
+    .contains("No order can be reached now. ^R starts again, and ^G shows a solution.")
+  for typed in [up_arrow, "r"] { expect type_into(edit app, typed).runs() == stuck.runs() }
 }
 
 test "the stuck notice is on the screen just when the game is stuck" {

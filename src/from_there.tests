@@ -5,7 +5,7 @@ import ./helpers/attempts {
   clumsy_keys, frantic_keys, in_camping, level_5_loss, long_search, long_search_for_starch,
   stray_searches,
 }
-import ./helpers/reading { ShownRow, letters_in, read_hint, read_side, write_keys }
+import ./helpers/reading { ShownRow, letters_in, panel_lines, read_hint, read_side, write_keys }
 import ./helpers/typing { new_run, screen_after, terminal_bytes, type_into }
 import ./round { Level }
 
@@ -85,8 +85,10 @@ test "\"From there\" wins after any attempt" (number: u32, level: Level, is_fran
 
 test "a long row of \"From there\" keeps every key" {
   var app = new_run(1)
-  rows = from_there(edit app, long_search_for_starch)
+  rows = from_there(edit app, "{long_search_for_starch}{each("", "{hint}{hint}")}")
   expect rows.size == 1 and rows[0].typed.size > 20
+  expect panel_lines(screen_after(edit app, ""), :right)
+    == ["✓ starch     1  ←←←←←←←←←←←←←←←←←←←←", "                a"]
   check_rows_win(edit app, long_search_for_starch, rows)
 }
 

@@ -2,7 +2,9 @@
 import random
 import /test/codes { backspace, esc, give_up, hint, restart, up_arrow }
 import ./app { App }
-import ./helpers/attempts { first_win, in_camping, long_search, nearly_lost, stray_searches }
+import ./helpers/attempts {
+  first_win, in_camping, long_search, long_search_for_starch, nearly_lost, stray_searches,
+}
 import ./helpers/reading { read_hint, read_keys, write_keys }
 import ./helpers/samples { keys }
 import ./helpers/typing { new_run, screen_after, terminal_bytes, type_into }
@@ -88,6 +90,13 @@ test "Backspaces stay for one letter, for part of a search and in a department" 
   )
   var app = new_run(u32(number))
   expect hint_after(edit app, "{typed}{hint}{hint}") == shown
+}
+
+test "a hint keeps a search's first letter, even where Esc would win in fewer keys" {
+  var app = new_run(1)
+  expect hint_after(edit app, "{long_search_for_starch}{hint}{hint}")
+    == "Hint: starch: {"←".repeat(20)}a Enter"
+  expect screen_after(edit app, "{esc}ta\r").contains("All orders filled")
 }
 
 // Asks twice for each order, and types the keys that are shown, one at a time.

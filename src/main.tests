@@ -3,7 +3,7 @@ import sockets { FakeSignals }
 import system { FakeEnv, FakeLog, FakeStdin, FakeStdout }
 import unix { FakeTerminal }
 import extra/tui
-import /test/codes { ctrl_c, esc, quit, restart }
+import /test/codes { ctrl_c, esc, left_arrow, quit, restart }
 import ./helpers/attempts { in_camping }
 import ./helpers/typing { terminal_bytes }
 
@@ -67,10 +67,31 @@ test "Esc and a quick letter are two keys" {
 fn last_screen() -> Text {
   Stdin.after(5s, quit)
   expect main() == 0
-  var screen = tui.Pane.new(80, 24, 0)
+  var screen = tui.Pane.new(Terminal.columns, Terminal.rows, 0)
   (drawn, _) = Stdout.out.cut_bytes("\x1b[?1049l")  // This puts the shell's screen back.
   _ = screen.push(drawn)
   screen.frame(0).text()
+}
+
+test "a window that's too small says just that, and Ctrl-Q still quits" {
+  run_as_written()
+  Env.arguments = ["7"]
+  Terminal.rows = 23
+  expect last_screen().trim() == "Make the window at least 80 by 24 to see the stockroom."
+}
+
+test "Alt and a capital O is neither key, and Alt and an arrow is Esc and that arrow" {
+  run_as_written()
+  (typed, search, message) = each(
+    ("O", "CAMPING: █", "Fetched the compass."),
+    (left_arrow, "everything: █", "The arrow keys died years ago."),
+  )
+  Env.arguments = ["7"]
+  Stdin.after(1s, " {in_camping}")
+  Stdin.after(2s, esc + typed)
+  screen = last_screen()
+  expect screen.contains("Search {search}") and screen.contains(message)
+  expect screen.contains("Presses 4 ")
 }
 
 test "the parts of a key's code count as separate keys if they arrive well apart" {

@@ -30,6 +30,16 @@ test "giving up brings up the comparison too" {
   expect screen.contains("You    · · · 1 1 · ") and screen.contains("Known  1 · · 1 2 · ")
 }
 
+test "a win in fewer presses beats the known solution" {
+  var app = new_run(6)
+  screen = screen_after(edit app, "m\ry\rck\rpt\rap\r")
+  expect screen.lines()[1].trim()
+    == "All orders filled, and you beat the known solution by 1 press!"
+  expect screen.contains(
+    each("You: 8 presses", "Known solution: 9 presses", "Space next round (level 2)")
+  )
+}
+
 test "the verdict says how the presses compare" {
   won = small_game("gpcsa", "g>p!^c!sa!")
   expect verdict(won, 4).text.contains("1 press more than")
@@ -248,6 +258,13 @@ test "a starred row keeps the losing key in its place, and no other free key" {
   expect screen.contains("Lost at {told} presses spent.")
   expect panel_lines(screen, :left)[..3] == ["✓ backpack   2  a Tab b", "✓ compass    2  mp", row]
   expect screen.contains("(* shortened)")
+}
+
+test "a wider window has room for the free keys around the losing one" {
+  var app = new_run(7)
+  screen = screen_after(edit app, "{in_camping}{esc}q{esc}z{esc}x{esc}{give_up}", (100, 24))
+  expect panel_lines(screen, :left)[2] == "! (nothing)  3  Esc q Esc z Esc x Esc"
+  expect screen.contains("╭ You: 7 presses ─") and not screen.contains("*")
 }
 
 test "the Enter that ends a row is shown if it's the losing key" {
