@@ -8,7 +8,7 @@ import ./round { Level, Round, top_level }
 // Something to tell the player about the last key.
 pub type Notice = fetched(Text) | refused(Refusal) | dead_arrow
 
-pub type Screen = help | board | report
+pub type Screen = help | board | comparison
 
 // All of a round that outlasts an attempt at it. The round is frozen, since the whole App is copied
 // for each key.
@@ -45,11 +45,11 @@ pub type App {
 
   // An attempt that has ended can't be taken up again, now that the solution has been shown.
   claim every method except [restart, next_round, go_back] {
-    if old @screen == :report { @screen is :report }
+    if old @screen == :comparison { @screen is :comparison }
   }
 
   // An attempt that's won has ended, and only a new attempt can start or stop being practice.
-  claim if @game.state().is_won() { @screen is :report }
+  claim if @game.state().is_won() { @screen is :comparison }
   claim every method except [restart, next_round, go_back] { @is_practice == old @is_practice }
 
   // The first attempt to end decides the round. Only a win without a hint goes up a level.
@@ -71,8 +71,8 @@ pub type App {
   claim if @hint is some(shown) { shown.is_true_of(@round.start, @game) }
   claim match @hindsight {
     some(seen) =>
-      @screen is :report and not @game.state().is_won() and seen.is_true_of(@round.start, @game)
-    none => @screen is not :report or @game.state().is_won()
+      @screen is :comparison and not @game.state().is_won() and seen.is_true_of(@round.start, @game)
+    none => @screen is not :comparison or @game.state().is_won()
   }
 
   // The help and the arrows leave a hint as it is.
@@ -122,7 +122,7 @@ spec fn Standing.carries_on_from(self, was: Standing) -> Bool {
     and if was.has_shown_solution { @has_shown_solution and @next_level == was.next_level }
 }
 
-spec fn App.has_shown_solution(self) -> Bool { @is_practice or @screen is :report }
+spec fn App.has_shown_solution(self) -> Bool { @is_practice or @screen is :comparison }
 
 spec fn App.is_at_start(self) -> Bool {
   identical(@game, @round.start)
@@ -176,7 +176,7 @@ pub fn App.press(edit self, key: Key) {
 
   // The round ends when the last order is filled, and not before.
   claim @screen
-    == if before.accepts(key) and @game.state().is_won() { :report } else { old @screen }
+    == if before.accepts(key) and @game.state().is_won() { :comparison } else { old @screen }
 
   order = @game.order_in_reach()
   @game.press(key) catch refusal {
@@ -192,7 +192,7 @@ pub fn App.press(edit self, key: Key) {
 
   if @game.is_won() {
     if not @is_practice and not @is_hinted { @next_level = min(@round.level + 1, top_level) }
-    @screen = :report
+    @screen = :comparison
   }
 }
 
@@ -223,22 +223,22 @@ pub fn App.press_arrow(edit self) {
 }
 
 pub fn App.open_help(edit self) {
-  claim (@screen is :help) == (old @screen != :report)
+  claim (@screen is :help) == (old @screen != :comparison)
 
   if @screen is :board { @screen = :help }
 }
 
 pub fn App.close_help(edit self) {
-  claim (@screen is :board) == (old @screen != :report)
+  claim (@screen is :board) == (old @screen != :comparison)
 
   if @screen is :help { @screen = :board }
 }
 
-pub fn App.end_round(edit self) {
-  claim @screen is :report
+pub fn App.give_up(edit self) {
+  claim @screen is :comparison
 
   if not @game.is_won() { @hindsight = look_back(@round, @game) }
-  @screen = :report
+  @screen = :comparison
 }
 
 pub fn App.swap_panel(edit self) {
@@ -248,7 +248,7 @@ pub fn App.swap_panel(edit self) {
 fn App.standing(self) -> Standing {
   Standing {
     round: Frozen.of(@round),
-    has_shown_solution: @is_practice or @screen is :report,
+    has_shown_solution: @is_practice or @screen is :comparison,
     is_hinted: @is_hinted,
     next_level: @next_level,
   }
@@ -278,7 +278,7 @@ pub fn App.restart(edit self) {
 
 pub fn App.next_round(edit self) {
   // No caller can go on without ending the attempt, which brings up the comparison.
-  proved require @screen is :report
+  proved require @screen is :comparison
   claim never panics
   claim @is_at_start() and @round.number == (old @round.number + 1) % (1 << 32)
   claim @round.level == old @next_level

@@ -3,8 +3,8 @@ import extra/term_ui as ui
 import extra/tui
 import ./app { App }
 import ./board
+import ./comparison
 import ./keyboard { Key, Letter, count_presses }
-import ./report
 import ./round { top_level }
 import ./styles
 
@@ -42,7 +42,7 @@ const controls: List<(Text, Text)> = [
 pub fn show(edit app: App) {
   // Presses are spent only while the stockroom is showing, and the comparison is never skipped.
   claim before App.press(shown, _) { shown.screen is :board }
-  claim before App.next_round(shown) { shown.screen is :report }
+  claim before App.next_round(shown) { shown.screen is :comparison }
   claim before App.go_back(shown) { shown.screen is not :help }
 
   ui.with_size((columns, rows) => {
@@ -52,9 +52,9 @@ pub fn show(edit app: App) {
     } else {
       title_bar(app)
       match app.screen {
-        :help => explain(edit app)
-        :board => play(edit app)
-        :report => review(edit app, columns)
+        :help => help_screen(edit app)
+        :board => board_screen(edit app)
+        :comparison => comparison_screen(edit app, columns)
       }
     }
 
@@ -72,7 +72,7 @@ fn title_bar(app: App) {
   })
 }
 
-fn explain(edit app: App) {
+fn help_screen(edit app: App) {
   ui.panel("How to play", gap: 1, padding: (2, 0), () => {
     ui.text(story)
     ui.column(() => {
@@ -90,7 +90,7 @@ fn explain(edit app: App) {
   }
 }
 
-fn play(edit app: App) {
+fn board_screen(edit app: App) {
   proved require app.screen is :board
 
   ui.intercept_keys(event => {
@@ -107,7 +107,7 @@ fn play(edit app: App) {
 
   if ui.is_pressed(:char('r'), mods: :ctrl) { app.restart() }
   if ui.is_pressed(:char('p'), mods: :ctrl) { app.go_back() }
-  if ui.is_pressed(:char('g'), mods: :ctrl) { app.end_round() }
+  if ui.is_pressed(:char('g'), mods: :ctrl) { app.give_up() }
   if ui.is_pressed(:char('?')) { app.open_help() }
 
   board.show(app)
@@ -127,10 +127,10 @@ fn play(edit app: App) {
 }
 
 // No letter does anything here, and nor does Enter, so one key too many can't skip the comparison.
-fn review(edit app: App, columns: Size) {
-  proved require app.screen is :report
+fn comparison_screen(edit app: App, columns: Size) {
+  proved require app.screen is :comparison
 
-  report.show(app, columns)
+  comparison.show(app, columns)
   next_round = "next round (level {app.next_level})"
   var keys: List<(Str, Str)> = [
     ("Space", next_round),

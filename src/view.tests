@@ -62,7 +62,7 @@ fn act(edit app: App, action: Action) -> Text {
   match action {
     :game(key) => {
       if screen is :board { app.press(key) }
-      if screen is :report and key is :open { app.swap_panel() }
+      if screen is :comparison and key is :open { app.swap_panel() }
       if screen is :help and key is :fetch | :back { app.close_help() }
       terminal_bytes([key])
     }
@@ -80,7 +80,7 @@ fn act(edit app: App, action: Action) -> Text {
       "?"
     }
     :space => {
-      if screen is :report { app.next_round() } else { app.close_help() }
+      if screen is :comparison { app.next_round() } else { app.close_help() }
       " "
     }
     :hint => {
@@ -92,7 +92,7 @@ fn act(edit app: App, action: Action) -> Text {
       restart
     }
     :give_up => {
-      if screen is :board { app.end_round() }
+      if screen is :board { app.give_up() }
       give_up
     }
     :go_back => {
