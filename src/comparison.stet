@@ -105,7 +105,7 @@ pub fn show(app: App, columns: Size) {
 
     if app.shows_from_there and app.hindsight is some(seen) {
       ui.panel("From there", width: :fill, padding: (1, 0), () => {
-        for fetch in seen.way { fetch_rows(game.room.items[fetch.order].name, fetch.keys) }
+        for fetch in seen.win { fetch_rows(game.room.items[fetch.order].name, fetch.keys) }
       })
     } else {
       known = in_presses(count_presses(round.solution))

@@ -8,7 +8,7 @@ import ./helpers/samples { keys, small_game }
 import ./helpers/typing { new_run, round_1_after, screen_after, terminal_bytes }
 import ./round { Level, Round, top_level }
 import ./routes { routes_to }
-import ./wins { way_to_win }
+import ./wins { find_win }
 
 test "each press is put down to the order that it came before, or else to nothing" {
   expect trips(small_game("zcgps"), keys("z<c!g>p!^s")) == [
@@ -301,7 +301,7 @@ fn keys_that_lose(edit rng: random.Rng, round: Round, last: Key) -> List<Key>? {
 
     var next = copy game
     next.press(last) catch _ { continue }
-    if way_to_win(next) is none and way_to_win(game) is not none { return next.history }
+    if find_win(next) is none and find_win(game) is not none { return next.history }
   }
 
   none

@@ -4,7 +4,7 @@ import ./hindsight { LosingKey, look_back }
 import ./keyboard { AnyKeys, Key }
 import ./round { Round }
 import ./rules { in_two_parts }
-import ./wins { Fetch, all_keys, is_after, is_way_to_win }
+import ./wins { Fetch, all_keys, is_after, is_win }
 
 pub type Hint =
   | order(Fetch)  // Names the order, and keeps its keys back.
@@ -33,8 +33,8 @@ pub fn Hint.new(round: Round, game: Game) -> Hint {
   seen = look_back(round, game)
   if seen.losing_key is some(losing) { return :lost(losing) }
 
-  proof wins_by(game, seen.way[0].keys, AnyKeys { keys: all_keys(seen.way[1..]) })
-  :order(seen.way[0])
+  proof wins_by(game, seen.win[0].keys, AnyKeys { keys: all_keys(seen.win[1..]) })
+  :order(seen.win[0])
 }
 
 pub fn Hint.in_full(self) -> Hint {

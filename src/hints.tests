@@ -11,7 +11,7 @@ import ./helpers/typing { new_run, screen_after, terminal_bytes, type_into }
 import ./keyboard { alphabet }
 import ./round { Level, top_level }
 import ./routes { routes_to }
-import ./wins { way_to_win }
+import ./wins { find_win }
 
 fn hint_after(edit app: App, typed: Str) -> Text { read_hint(screen_after(edit app, typed)) }
 
@@ -121,7 +121,7 @@ fn follow_hints(edit app: App) {
 fn leaves_a_win(start: Game, route: [Key]) -> Bool {
   var game = copy start
   game.press_all(route)
-  way_to_win(game) is not none
+  find_win(game) is not none
 }
 
 // The first of the routes with the fewest keys that leaves a win. If its Backspaces would empty a

@@ -4,7 +4,7 @@
 // most troublesome job first, and only makes sure that some sequence would suit those ways.
 import ./keyboard { Keyboard, Letter, uses_of }
 
-// `after` has the ids of the jobs that have to be done first.
+// One way to do a job. `after` has the ids of the jobs that have to be done first.
 pub data Way { cost: Keyboard, after: List<Size> = [] }
 
 pub data Job { id: Size, ways: List<Way> }

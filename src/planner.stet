@@ -9,7 +9,7 @@ import ./stockroom { Item, Stockroom }
 const tries_per_department = 6
 
 // Fills every order, a department at a time, on a keyboard that's as good as they come. Returns
-// none if it finds no way, as when an order's name is part of another on its own shelf.
+// none if it finds no plan, as when an order's name is part of another on its own shelf.
 pub fn plan_solution(edit rng: Rng, room: Stockroom) -> List<Key>? {
   proved require room.has_every_shelf()
   claim never panics

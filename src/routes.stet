@@ -1,7 +1,8 @@
-// Finds routes. A route is the keys that fill one order, from where a game stands now.
+// Finds routes. A route is the keys that fill one order, from where a game stands now. It has one
+// or two legs, each of which retypes the search and then opens a department or fetches the order.
 //
-// Each `ways_` function claims that its ways work, and that whatever search a player could use in
-// their place, one of them needs no more of any letter.
+// Each function that gives legs or routes claims that they work, and that whatever search a player
+// could use in their place, one of them needs no more of any letter.
 import ./game { Game }
 import ./keyboard { AnyKeys, Key, Letter, is_word, presses_of, spell, spelling, uses_of }
 import ./rules { State, in_two_parts, with_fetched }
@@ -70,49 +71,49 @@ fn retype(search: [u8], wanted: [u8]) -> List<Key> {
   List.filled(search.size - kept, Key.erase) + spell(wanted[kept..])
 }
 
-// The ways to turn a search into one that isolates a name, each followed by `last`.
-fn ways_to_isolate(
+// Each leg turns the search into one that isolates the name, and ends with `last`.
+fn legs_to_isolate(
   name: Name,
   search: [u8],
   last: Key,
   isolates: fn([u8]) -> Bool,
 ) -> List<List<Key>> {
   proved require last is not :letter(_)
-  claim every way in result {
+  claim every leg in result {
     any fragment: List<u8> {
       name.bytes.contains(fragment)
         and isolates(fragment)
         and is_word(fragment)
-        and way == retyping(search, fragment) + [last]
+        and leg == retyping(search, fragment) + [last]
     }
   }
 
   claim every wanted: List<u8> {
     if name.bytes.contains(wanted) and isolates(wanted) {
-      has_way_within(result, new_letters(search, wanted))
+      has_one_within(result, new_letters(search, wanted))
     }
   }
 
   fragments = fragments_to_try(name, search, isolates)
-  ways = fragments.map(fragment => retype(search, fragment) + [last])
+  legs = fragments.map(fragment => retype(search, fragment) + [last])
   prove every wanted: List<u8> {
     if name.bytes.contains(wanted) and isolates(wanted) {
-      has_way_within(ways, new_letters(search, wanted))
+      has_one_within(legs, new_letters(search, wanted))
     }
   } by {
-    prefix_gives_way(fragments, ways, search, wanted, last)
+    prefix_gives_leg(fragments, legs, search, wanted, last)
   }
 
-  ways
+  legs
 }
 
-fn ways_to_fetch(room: Stockroom, listing: Listing, search: [u8], order: Size) -> List<List<Key>> {
+fn legs_to_fetch(room: Stockroom, listing: Listing, search: [u8], order: Size) -> List<List<Key>> {
   proved require room.is_on_order(order)
   spec state = State { room, listing, search }
   claim every keys in result { state.after_all(keys) == filled(room, listing, order) }
   claim every wanted: List<u8> {
     if State { room, listing, search: wanted }.is_sole_match(order) {
-      has_way_within(result, new_letters(search, wanted))
+      has_one_within(result, new_letters(search, wanted))
     }
   }
 
@@ -125,16 +126,16 @@ fn ways_to_fetch(room: Stockroom, listing: Listing, search: [u8], order: Size) -
   }
 
   name = room.items[order].name
-  ways_to_isolate(name, search, :fetch, part => room.find_item(listing, part) == :sole(order))
+  legs_to_isolate(name, search, :fetch, part => room.find_item(listing, part) == :sole(order))
 }
 
-fn ways_to_open(game: Game, department: Name) -> List<List<Key>> {
+fn legs_to_open(game: Game, department: Name) -> List<List<Key>> {
   proved require game.room.departments.has(department)
   spec opened = State { room: game.room, listing: :department(department) }
   claim every keys in result { game.state().after_all(keys) == opened }
   claim every wanted: List<u8> {
     if opens(game.room, wanted, department) {
-      has_way_within(result, new_letters(game.search, wanted))
+      has_one_within(result, new_letters(game.search, wanted))
     }
   }
 
@@ -146,7 +147,7 @@ fn ways_to_open(game: Game, department: Name) -> List<List<Key>> {
     retyping_works(game.state(), fragment, :open)
   }
 
-  ways_to_isolate(
+  legs_to_isolate(
     department,
     game.search,
     :open,
@@ -154,17 +155,17 @@ fn ways_to_open(game: Game, department: Name) -> List<List<Key>> {
   )
 }
 
-fn ways_by_going_back(game: Game, order: Size) -> List<List<Key>> {
+fn routes_by_going_back(game: Game, order: Size) -> List<List<Key>> {
   proved require game.room.is_on_order(order)
   spec end = filled(game.room, :everything, order)
   claim every keys in result { game.state().after_all(keys) == end }
   claim every wanted: List<u8> {
     if State { room: game.room, search: wanted }.is_sole_match(order) {
-      has_way_within(result, wanted)
+      has_one_within(result, wanted)
     }
   }
 
-  fetches = ways_to_fetch(game.room, :everything, "", order)
+  fetches = legs_to_fetch(game.room, :everything, "", order)
   prove every fetch in fetches { game.state().after_all([Key.back] + fetch) == end } by {
     in_two_parts(game.state(), [Key.back], fetch)
   }
@@ -172,7 +173,7 @@ fn ways_by_going_back(game: Game, order: Size) -> List<List<Key>> {
   fetches.map(fetch => [Key.back] + fetch)
 }
 
-fn ways_by_department(game: Game, order: Size) -> List<List<Key>> {
+fn routes_by_department(game: Game, order: Size) -> List<List<Key>> {
   proved require game.room.is_on_order(order)
   spec end = filled(game.room, :department(game.room.items[order].department), order)
   claim every keys in result { game.state().after_all(keys) == end }
@@ -181,48 +182,55 @@ fn ways_by_department(game: Game, order: Size) -> List<List<Key>> {
       shelf = game.room.items[order].department
       searched = State { room: game.room, listing: :department(shelf), search: wanted }
       if opens(game.room, opener, shelf) and searched.is_sole_match(order) {
-        has_way_within(result, new_letters(game.search, opener) + wanted)
+        has_one_within(result, new_letters(game.search, opener) + wanted)
       }
     }
   }
 
   department = game.room.items[order].department
-  openings = ways_to_open(game, department)
-  fetches = ways_to_fetch(game.room, :department(department), "", order)
+  openings = legs_to_open(game, department)
+  fetches = legs_to_fetch(game.room, :department(department), "", order)
   prove every opening in openings {
     every fetch in fetches { game.state().after_all(opening + fetch) == end }
   } by {
     in_two_parts(game.state(), opening, fetch)
   }
 
-  ways = openings.flat_map(opening => fetches.map(fetch => opening + fetch))
-  proof joined_ways_add_up(openings, fetches, ways)
-  ways
+  routes = openings.flat_map(opening => fetches.map(fetch => opening + fetch))
+  proof joined_legs_add_up(openings, fetches, routes)
+  routes
 }
 
 // They search the list that's open, or go back to the whole stockroom, or open the item's
-// department.
-fn ways_to(game: Game, order: Size) -> List<List<Key>> {
+// department. The keyboard may be too worn for them.
+fn all_routes_to(game: Game, order: Size) -> List<List<Key>> {
   proved require game.room.is_on_order(order)
   claim every keys in result { game.state().is_route(keys, order) }
   claim every typed: AnyKeys {
-    if leads_to(game.state(), typed.keys, order) { has_way_like(game.state(), result, typed.keys) }
+    if leads_to(game.state(), typed.keys, order) {
+      has_route_like(game.state(), result, typed.keys)
+    }
   }
 
   shelf = Listing.department(game.room.items[order].department)
-  here = ways_to_fetch(game.room, game.listing, game.search, order)
+  here = legs_to_fetch(game.room, game.listing, game.search, order)
   back: List<List<Key>> = if game.listing is :everything {
     []
   } else {
-    ways_by_going_back(game, order)
+    routes_by_going_back(game, order)
   }
 
-  opened: List<List<Key>> = if game.listing == shelf { [] } else { ways_by_department(game, order) }
+  opened: List<List<Key>> = if game.listing == shelf {
+    []
+  } else {
+    routes_by_department(game, order)
+  }
+
   prove every typed: AnyKeys {
     if leads_to(game.state(), typed.keys, order) {
-      has_way_like(game.state(), here, typed.keys)
-        or has_way_like(game.state(), back, typed.keys)
-        or has_way_like(game.state(), opened, typed.keys)
+      has_route_like(game.state(), here, typed.keys)
+        or has_route_like(game.state(), back, typed.keys)
+        or has_route_like(game.state(), opened, typed.keys)
     }
   } by {
     where_keys_lead(game.state(), typed.keys)
@@ -230,15 +238,15 @@ fn ways_to(game: Game, order: Size) -> List<List<Key>> {
       prove game.state().after_all(typed.keys + [Key.fetch])
         == filled(game.room, end.listing, order)
       if end.listing == game.listing {
-        prove has_way_within(here, letters_needed(game.state(), typed.keys))
-        prove has_way_like(game.state(), here, typed.keys)
+        prove has_one_within(here, letters_needed(game.state(), typed.keys))
+        prove has_route_like(game.state(), here, typed.keys)
       } else if end.listing is :everything {
-        prove has_way_within(back, letters_needed(game.state(), typed.keys))
-        prove has_way_like(game.state(), back, typed.keys)
+        prove has_one_within(back, letters_needed(game.state(), typed.keys))
+        prove has_route_like(game.state(), back, typed.keys)
       } else {
         prove end.listing == shelf
-        prove has_way_within(opened, letters_needed(game.state(), typed.keys))
-        prove has_way_like(game.state(), opened, typed.keys)
+        prove has_one_within(opened, letters_needed(game.state(), typed.keys))
+        prove has_route_like(game.state(), opened, typed.keys)
       }
     }
   }
@@ -270,7 +278,7 @@ pub fn routes_to(game: Game, order: Size) -> List<List<Key>> {
     }
   }
 
-  var routes = ways_to(game, order)
+  var routes = all_routes_to(game, order)
   prove every typed: AnyKeys {
     if leads_to(game.state(), typed.keys, order) and game.keyboard.lasts_for(typed.keys) {
       any route in routes {

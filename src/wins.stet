@@ -1,4 +1,4 @@
-// Finds keys that win from where a game stands, if there are any.
+// Finds a win from where a game stands, if one is left. A win has a fetch for each order, in turn.
 import ./game { Game, wins_by }
 import ./keyboard { AnyKeys, Key, Letter, presses_of }
 import ./needs { has_enough_presses }
@@ -11,27 +11,27 @@ part proofs/wins
 pub data Fetch { order: Size, keys: List<Key> }
 
 // Whether these fetches, in turn, each fill their own order, and leave nothing on order.
-pub spec fn fill_every_order(start: State, way: [Fetch]) -> Bool {
-  first = way.first() else return start.is_won()
+pub spec fn fill_every_order(start: State, win: [Fetch]) -> Bool {
+  first = win.first() else return start.is_won()
   start.room.is_on_order(first.order)
     and start.is_route(first.keys, first.order)
     and start.after_all(first.keys) is some(next)
-    and fill_every_order(next, way[1..])
+    and fill_every_order(next, win[1..])
 }
 
-pub spec fn all_keys(way: [Fetch]) -> [Key] {
-  first = way.first() else return []
-  first.keys + all_keys(way[1..])
+pub spec fn all_keys(win: [Fetch]) -> [Key] {
+  first = win.first() else return []
+  first.keys + all_keys(win[1..])
 }
 
-pub spec fn is_way_to_win(game: Game, way: [Fetch]) -> Bool {
-  fill_every_order(game.state(), way) and game.wins_with(all_keys(way))
+pub spec fn is_win(game: Game, win: [Fetch]) -> Bool {
+  fill_every_order(game.state(), win) and game.wins_with(all_keys(win))
 }
 
 // Each fetch is made from the route with the fewest keys that would still leave a win. So the rest
 // of an answer is also the answer for the game that its first fetch leads to.
-pub fn way_to_win(game: Game) -> List<Fetch>? {
-  claim if result is some(way) { is_way_to_win(game, way) }
+pub fn find_win(game: Game) -> List<Fetch>? {
+  claim if result is some(win) { is_win(game, win) }
   claim if result is none { not game.is_win_left() }
 
   if game.is_won() { return List<Fetch>() }
@@ -54,7 +54,7 @@ pub fn way_to_win(game: Game) -> List<Fetch>? {
     follow(edit next, keys)
     proof wins_carry_over(game, fetch.keys, next)
     proof wins_carry_over(game, keys, next)
-    if way_to_win(next) is some(rest) { return [Fetch { order: fetch.order, keys }] + rest }
+    if find_win(next) is some(rest) { return [Fetch { order: fetch.order, keys }] + rest }
   }
 
   none

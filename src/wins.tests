@@ -3,9 +3,7 @@ import ./helpers/samples { keys, small_game }
 import ./keyboard { Keyboard, Letter, alphabet }
 import ./round { Level, Round, top_level }
 
-fn keys_to_win(game: Game) -> List<Key>? {
-  (try way_to_win(game)).flat_map(fetch => copy fetch.keys)
-}
+fn keys_to_win(game: Game) -> List<Key>? { (try find_win(game)).flat_map(fetch => copy fetch.keys) }
 
 test "a win may have to take its orders in one sequence" {
   expect keys_to_win(small_game("gpcsa")) == keys("c!sa!g>p!")
@@ -19,7 +17,7 @@ test "letters that are in the search can still be used, but only by the first fe
 }
 
 test "a game that's won needs no more keys" {
-  expect way_to_win(small_game("gpcsa", "g>p!^c!sa!")) == List<Fetch>()
+  expect find_win(small_game("gpcsa", "g>p!^c!sa!")) == List<Fetch>()
 }
 
 // Tries every key, and uses nothing of the solver or of routes.stet. It doesn't type on once no
@@ -57,13 +55,12 @@ fn can_win(start: Game) -> Bool {
 
 expect can_win(small_game("gpcsa", "g")) and not can_win(small_game("gpcsa", "g<"))
 
-// Whether a way was found. If so, each of its fetches has to fill its order, and the last has to
-// win.
-fn check_way(start: Game) -> Bool {
-  way = way_to_win(start) else return false
+// Whether a win was found. If so, each of its fetches has to fill its order, and none may be left.
+fn check_win(start: Game) -> Bool {
+  win = find_win(start) else return false
   var game = start
-  for at, fetch in way {
-    expect way_to_win(game) == way[at..] and game.room.items[fetch.order].status is :ordered
+  for at, fetch in win {
+    expect find_win(game) == win[at..] and game.room.items[fetch.order].status is :ordered
     game.press_all(fetch.keys)
     expect game.room.items[fetch.order].status is :fetched
   }
@@ -74,7 +71,7 @@ fn check_way(start: Game) -> Bool {
 
 // Leaves out each choice of the first fetch's keys, short of its Enter.
 fn check_no_key_is_spare(game: Game) {
-  first = way_to_win(game)?.first() else return
+  first = find_win(game)?.first() else return
   for kept in 0..(1 << (first.keys.size - 1)) - 1 {
     var next = copy game, fewer = List<Key>()
     for at, key in first.keys {
@@ -82,7 +79,7 @@ fn check_no_key_is_spare(game: Game) {
     }
 
     next.press_all(fewer) catch _ {}
-    expect next.room.items[first.order].status is :ordered or way_to_win(next) is none
+    expect next.room.items[first.order].status is :ordered or find_win(next) is none
   }
 }
 
@@ -100,12 +97,12 @@ fn tangled_game(edit rng: random.Rng) -> Game {
   Game.new(room, worn)
 }
 
-// Presses random keys until the game is won or lost, and checks the answer after each. A way is
+// Presses random keys until the game is won or lost, and checks the answer after each. A win is
 // checked by playing it, which is much quicker than trying every key.
 fn check_until_decided(edit rng: random.Rng, take start: Game, options: [Key]) {
   var game = start
   loop {
-    is_win_left = check_way(game)
+    is_win_left = check_win(game)
     if not is_win_left { expect not can_win(game) }
     check_no_key_is_spare(game)
 
@@ -120,7 +117,7 @@ fn check_until_decided(edit rng: random.Rng, take start: Game, options: [Key]) {
   }
 }
 
-test "a way is found just when some keys would win, however the names overlap" (seed: u32) {
+test "a win is found just when some keys would win, however the names overlap" (seed: u32) {
   set_time_limit(120s)
   var rng = random.new(seed)
   for _ in 0..10 {
@@ -137,7 +134,7 @@ fn near_the_end(round: Round) -> Game {
   game
 }
 
-test "a way is found just when some keys would win, late in a dealt round" (
+test "a win is found just when some keys would win, late in a dealt round" (
   number: u32,
   level: Level,
 ) {
@@ -147,11 +144,11 @@ test "a way is found just when some keys would win, late in a dealt round" (
   check_until_decided(edit rng, game, keys("{alphabet}<<<<<<!!!!>>>>^"))
 }
 
-test "there's a way after each key of the known solution" {
+test "there's a win after each key of the known solution" {
   round = Round.new(u32(each(0..4)), Level(each(1..=top_level)))
   var game = round.start
   for key in round.solution {
-    expect check_way(game)
+    expect check_win(game)
     game.press(key)
   }
 }

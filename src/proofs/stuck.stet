@@ -1,5 +1,5 @@
-// Why no way to fill an order is missed. Whatever keys a player presses, they have to include the
-// letters of the last search, and of the one that opened its list. Some route needs no others.
+// Why no route is missed. Whatever keys a player presses, they have to include the letters of the
+// last search, and of the one that opened its list. Some route needs no others.
 part of routes
 
 // The letters that have to be typed to turn one search into another.
@@ -13,8 +13,8 @@ spec fn is_within(keys: [Key], letters: [u8]) -> Bool {
   every letter: Letter { presses_of(letter, keys) <= uses_of(letter, letters) }
 }
 
-spec fn has_way_within(ways: [List<Key>], letters: [u8]) -> Bool {
-  any way in ways { is_within(way, letters) }
+spec fn has_one_within(choices: [List<Key>], letters: [u8]) -> Bool {
+  any keys in choices { is_within(keys, letters) }
 }
 
 spec fn has_prefix(fragments: [List<u8>], wanted: [u8]) -> Bool {
@@ -50,11 +50,11 @@ spec fn letters_needed(start: State, keys: [Key]) -> [u8] {
   new_letters(start.search, last_opener(start, keys)) + end.search
 }
 
-// Whether one of the ways ends as these keys and Enter would, with just the letters that they need.
-spec fn has_way_like(start: State, ways: [List<Key>], keys: [Key]) -> Bool {
-  any way in ways {
-    is_within(way, letters_needed(start, keys))
-      and start.after_all(way) == start.after_all(keys + [Key.fetch])
+// Whether a route ends as these keys and Enter would, with just the letters that they need.
+spec fn has_route_like(start: State, routes: [List<Key>], keys: [Key]) -> Bool {
+  any route in routes {
+    is_within(route, letters_needed(start, keys))
+      and start.after_all(route) == start.after_all(keys + [Key.fetch])
   }
 }
 
@@ -73,23 +73,23 @@ proof fn prefix_costs_no_more(search: [u8], short: [u8], long: [u8], letter: Let
   prove shared_size(search, short) == min(shared_size(search, long), short.size)
 }
 
-proof fn prefix_gives_way(
+proof fn prefix_gives_leg(
   fragments: [List<u8>],
-  ways: [List<Key>],
+  legs: [List<Key>],
   search: [u8],
   wanted: [u8],
   key: Key,
 ) {
-  require key is not :letter(_), has_prefix(fragments, wanted), ways.size == fragments.size
+  require key is not :letter(_), has_prefix(fragments, wanted), legs.size == fragments.size
   require every at, fragment in fragments {
-    is_word(fragment) and ways[at] == retyping(search, fragment) + [key]
+    is_word(fragment) and legs[at] == retyping(search, fragment) + [key]
   }
 
-  claim has_way_within(ways, new_letters(search, wanted))
+  claim has_one_within(legs, new_letters(search, wanted))
 
   if fragments.find_where(fragment => fragment.is_prefix_of(wanted)) is some(at) {
     prove every letter: Letter {
-      presses_of(letter, ways[at]) <= uses_of(letter, new_letters(search, wanted))
+      presses_of(letter, legs[at]) <= uses_of(letter, new_letters(search, wanted))
     } by {
       spelling_costs(new_letters(search, fragments[at]), letter)
       prefix_costs_no_more(search, fragments[at], wanted, letter)
@@ -97,20 +97,20 @@ proof fn prefix_gives_way(
   }
 }
 
-proof fn joined_ways_add_up(openings: [List<Key>], fetches: [List<Key>], ways: [List<Key>]) {
+proof fn joined_legs_add_up(openings: [List<Key>], fetches: [List<Key>], routes: [List<Key>]) {
   require every opening in openings {
-    every fetch in fetches { ways.has(opening + fetch) }
+    every fetch in fetches { routes.has(opening + fetch) }
   }
 
   claim every first: List<u8> {
     every second: List<u8> {
-      if has_way_within(openings, first) and has_way_within(fetches, second) {
-        has_way_within(ways, first + second)
+      if has_one_within(openings, first) and has_one_within(fetches, second) {
+        has_one_within(routes, first + second)
       }
     }
   } by {
-    if openings.first_where(way => is_within(way, first)) is some(opening)
-        and fetches.first_where(way => is_within(way, second)) is some(fetch) {
+    if openings.first_where(leg => is_within(leg, first)) is some(opening)
+        and fetches.first_where(leg => is_within(leg, second)) is some(fetch) {
       prove is_within(opening + fetch, first + second)
     }
   }
