@@ -1,4 +1,7 @@
 // The state of the interface, and what the player can do to it. It knows nothing about the screen.
+//
+// A run has rounds, and a round has attempts. `App` lasts for the run, a `Standing` for its round,
+// an `Attempt` until the next one begins, and a `Comparison` for as long as it's showing.
 import ./game { Game, Refusal }
 import ./hindsight { Hindsight, look_back }
 import ./hints { Hint, hint_stays_true }
@@ -8,76 +11,102 @@ import ./round { Level, Round, top_level }
 // Something to tell the player about the last key.
 pub type Notice = fetched(Text) | refused(Refusal) | dead_arrow
 
-pub type Screen = help | board | comparison
+pub type Screen = help | board | comparison(Comparison)
 
-// All of a round that outlasts an attempt at it. The round is frozen, since the whole App is copied
-// for each key.
-type Standing { round: Frozen<Round>, has_shown_solution: Bool, is_hinted: Bool, next_level: Level }
+pub data Comparison {
+  // This is worked out once, when the player gives up, since the view runs many times. It's none
+  // after a win.
+  hindsight: Hindsight? = none,
+  // Whether "From there" is in place of the known solution.
+  shows_from_there: Bool = false,
+}
+
+pub data Attempt {
+  game: Game,
+  // Whether it began after the round's solution was shown.
+  is_practice: Bool,
+  screen: Screen = :board,
+  notice: Notice? = none,
+  hint: Hint? = none,
+}
+
+// All of a round that outlasts an attempt at it.
+pub type Standing {
+  // It's frozen, since the whole App is copied for each key.
+  pub readonly round: Frozen<Round>,
+  has_shown_solution: Bool = false,
+  // Whether any attempt at the round has had a hint.
+  is_hinted: Bool = false,
+  pub readonly next_level: Level,
+}
   // A round that's undecided has won no level.
   claim @has_shown_solution or @next_level == @round.level
 
 pub type App {
-  pub readonly round: Round,
-  pub readonly game: Game,
-  pub readonly notice: Notice? = none,
-  pub readonly screen: Screen = :board,
-  // Whether this attempt began after the round's solution was shown.
-  pub readonly is_practice: Bool = false,
-  pub readonly next_level: Level,
-  pub readonly hint: Hint? = none,
-  // Whether any attempt at this round has had a hint.
-  pub readonly is_hinted: Bool = false,
-  // This is worked out once, when the player gives up, since the view runs many times.
-  pub readonly hindsight: Hindsight? = none,
-  // Whether the comparison has "From there" in place of the known solution.
-  pub readonly shows_from_there: Bool = false,
+  // The round in play, and the attempt at it.
+  pub readonly standing: Standing,
+  pub readonly attempt: Attempt,
   // This run's other rounds, in order. There are later ones only after going back.
   earlier: List<Standing> = [],
   later: List<Standing> = [],
 }
   // The game is always this round's start, after the keys that are in its history and no others.
-  claim @game.follows_from(@round.start)
+  claim @attempt.game.follows_from(@standing.round.start)
 
   // Only going on or back changes the round. The help, the arrows and giving up leave the game
   // alone.
-  claim every method except [next_round, go_back] { identical(@round, old @round) }
-  claim every method except [press, restart, next_round, go_back] { identical(@game, old @game) }
+  claim every method except [next_round, go_back] {
+    identical(@standing.round, old @standing.round)
+  }
+  claim every method except [press, restart, next_round, go_back] {
+    identical(@attempt.game, old @attempt.game)
+  }
 
   // An attempt that has ended can't be taken up again, now that the solution has been shown.
   claim every method except [restart, next_round, go_back] {
-    if old @screen == :comparison { @screen is :comparison }
+    if (old @attempt).has_ended() { @attempt.has_ended() }
   }
 
   // An attempt that's won has ended, and only a new attempt can start or stop being practice.
-  claim if @game.state().is_won() { @screen is :comparison }
-  claim every method except [restart, next_round, go_back] { @is_practice == old @is_practice }
+  claim if @attempt.is_won() { @attempt.has_ended() }
+  claim every method except [restart, next_round, go_back] {
+    @attempt.is_practice == old @attempt.is_practice
+  }
+
+  // The solution has been shown exactly when this attempt, or one before it, has ended.
+  claim @standing.has_shown_solution == (@attempt.is_practice or @attempt.has_ended())
 
   // The first attempt to end decides the round. Only a win without a hint goes up a level.
-  claim if not @is_practice {
-    @next_level
-      == @round.level + Int(@game.state().is_won() and not @is_hinted and @round.level < 5)
+  claim if not @attempt.is_practice {
+    level = @standing.round.level
+    @standing.next_level == level + Int(@attempt.is_won() and not @standing.is_hinted and level < 5)
   }
 
   // Nothing that's done after the solution has been shown changes the next round's level.
   claim every method except [next_round, go_back] {
-    if (old self).has_shown_solution() { @has_shown_solution() and @next_level == old @next_level }
+    if old @standing.has_shown_solution {
+      @standing.has_shown_solution and @standing.next_level == old @standing.next_level
+    }
   }
 
   // Asking for a hint marks the round, and nothing else does. The mark stays with its round.
-  claim if @hint is not none { @is_hinted }
-  claim every method except [ask_for_hint, next_round, go_back] { @is_hinted == old @is_hinted }
+  claim if @attempt.hint is not none { @standing.is_hinted }
+  claim every method except [ask_for_hint, next_round, go_back] {
+    @standing.is_hinted == old @standing.is_hinted
+  }
 
   // What a hint or the comparison says is true of the game as it stands.
-  claim if @hint is some(shown) { shown.is_true_of(@round.start, @game) }
-  claim match @hindsight {
-    some(seen) =>
-      @screen is :comparison and not @game.state().is_won() and seen.is_true_of(@round.start, @game)
-    none => @screen is not :comparison or @game.state().is_won()
+  claim if @attempt.hint is some(shown) { shown.is_true_of(@standing.round.start, @attempt.game) }
+  claim if @attempt.screen is :comparison(shown) {
+    match shown.hindsight {
+      some(seen) => not @attempt.is_won() and seen.is_true_of(@standing.round.start, @attempt.game)
+      none => @attempt.is_won()
+    }
   }
 
   // The help and the arrows leave a hint as it is.
   claim every method except [press, ask_for_hint, restart, next_round, go_back] {
-    @hint == old @hint
+    @attempt.hint == old @attempt.hint
   }
 
   // Each round of the run is the one that the comparison before it promised.
@@ -97,16 +126,7 @@ pub type App {
   }
 
 // The rounds that have been played in this run, of which the one in play is at `place`.
-spec fn App.run(self) -> [Standing] {
-  in_play = Standing {
-    round: Frozen.of(@round),
-    has_shown_solution: @has_shown_solution(),
-    is_hinted: @is_hinted,
-    next_level: @next_level,
-  }
-
-  @earlier + [in_play] + @later
-}
+spec fn App.run(self) -> [Standing] { @earlier + [@standing] + @later }
 
 spec fn App.place(self) -> Int { @earlier.size }
 
@@ -122,38 +142,49 @@ spec fn Standing.carries_on_from(self, was: Standing) -> Bool {
     and if was.has_shown_solution { @has_shown_solution and @next_level == was.next_level }
 }
 
-spec fn App.has_shown_solution(self) -> Bool { @is_practice or @screen is :comparison }
+spec fn Attempt.is_won(self) -> Bool { @game.state().is_won() }
+
+spec fn Attempt.has_ended(self) -> Bool { @screen is :comparison(_) }
 
 spec fn App.is_at_start(self) -> Bool {
-  identical(@game, @round.start)
-    and @screen is :board
-    and @notice is none
-    and @hint is none
-    and not @shows_from_there
+  identical(@attempt.game, @standing.round.start)
+    and @attempt.screen is :board
+    and @attempt.notice is none
+    and @attempt.hint is none
+}
+
+fn Standing.new(take round: Round) -> Standing {
+  Standing { next_level: round.level, round: Frozen.of(round) }
+}
+
+fn Attempt.new(standing: Standing) -> Attempt {
+  Attempt { game: standing.round.start, is_practice: standing.has_shown_solution }
 }
 
 pub fn App.new(take round: Round) -> App {
-  claim identical(result.round, round) and result.is_at_start() and not result.is_practice
-  claim not result.is_hinted and result.run().size == 1
+  claim identical(result.standing.round.value, round) and result.is_at_start()
+  claim not result.attempt.is_practice and not result.standing.is_hinted and result.run().size == 1
 
-  App { game: round.start, next_level: round.level, round }
+  standing = Standing.new(round)
+  App { attempt: Attempt.new(standing), standing }
 }
 
 pub fn App.press(edit self, key: Key) {
   // No caller can spend a press behind the help, or add to an attempt that has ended.
-  proved require @screen is :board
+  proved require @attempt.screen is :board
   claim never panics
 
   // A key reaches the game once, and one that's refused changes only the notice.
-  spec before = old @game
+  spec before = old @attempt.game
   claim if before.accepts(key) {
-    before.state().after(key) == @game.state() and @game.history == before.history + [key]
+    before.state().after(key) == @attempt.game.state()
+      and @attempt.game.history == before.history + [key]
   } else {
-    identical(@game, before)
+    identical(@attempt.game, before)
   }
 
   // There's a notice of each refusal and each item that's fetched, and of nothing else.
-  claim match @notice {
+  claim match @attempt.notice {
     some(:refused(_)) => not before.accepts(key)
     some(:fetched(name)) => key is :fetch
       and before.accepts(key)
@@ -166,137 +197,132 @@ pub fn App.press(edit self, key: Key) {
 
   // A refused key leaves the hint. One that's accepted clears it, unless it's the next that's
   // shown.
+  spec old_hint = old @attempt.hint
   claim if not before.accepts(key) {
-    @hint == old @hint
-  } else if old @hint is some(:keys(shown)) and shown.keys.first() == key and key is not :fetch {
-    @hint is some(:keys(rest)) and rest.order == shown.order and rest.keys == shown.keys[1..]
+    @attempt.hint == old_hint
+  } else if old_hint is some(:keys(shown)) and shown.keys.first() == key and key is not :fetch {
+    @attempt.hint is some(:keys(rest))
+      and rest.order == shown.order
+      and rest.keys == shown.keys[1..]
   } else {
-    @hint is none
+    @attempt.hint is none
   }
 
-  // The round ends when the last order is filled, and not before.
-  claim @screen
-    == if before.accepts(key) and @game.state().is_won() { :comparison } else { old @screen }
+  // The attempt ends when the last order is filled, and not before.
+  claim if before.accepts(key) and @attempt.is_won() {
+    @attempt.screen is :comparison(shown) and not shown.shows_from_there
+  } else {
+    @attempt.screen is :board
+  }
 
-  order = @game.order_in_reach()
-  @game.press(key) catch refusal {
-    @notice = :refused(refusal)
+  order = @attempt.game.order_in_reach()
+  @attempt.game.press(key) catch refusal {
+    @attempt.notice = :refused(refusal)
     return
   }
 
-  @notice = if key is :fetch and order is some(name) { :fetched(name) } else { none }
-  if @hint is some(shown) {
-    proof hint_stays_true(shown, @round.start, before, key, @game)
-    @hint = shown.after(key)
+  @attempt.notice = if key is :fetch and order is some(name) { :fetched(name) } else { none }
+  if @attempt.hint is some(shown) {
+    proof hint_stays_true(shown, @standing.round.start, before, key, @attempt.game)
+    @attempt.hint = shown.after(key)
   }
 
-  if @game.is_won() {
-    if not @is_practice and not @is_hinted { @next_level = min(@round.level + 1, top_level) }
-    @screen = :comparison
+  if @attempt.game.is_won() {
+    @attempt.screen = :comparison(Comparison {})
+    @standing.has_shown_solution = true
+    if not @attempt.is_practice and not @standing.is_hinted {
+      @standing.next_level = min(@standing.round.level + 1, top_level)
+    }
   }
 }
 
 pub fn App.ask_for_hint(edit self) {
-  proved require @screen is :board
-  claim @is_hinted and @screen is :board and @notice == old @notice
+  proved require @attempt.screen is :board
+  claim @standing.is_hinted and @attempt.screen is :board and @attempt.notice == old @attempt.notice
 
   // Keys are shown only at the second asking, and are for the order that the first one named.
-  claim match old @hint {
-    none => @hint is some(:order(_) | :lost(_))
-    some(:order(fetch)) => @hint == :keys(fetch)
-    some(_) => @hint == old @hint
+  claim match old @attempt.hint {
+    none => @attempt.hint is some(:order(_) | :lost(_))
+    some(:order(fetch)) => @attempt.hint == :keys(fetch)
+    some(_) => @attempt.hint == old @attempt.hint
   }
 
-  @hint = if @hint is some(shown) { shown.in_full() } else { Hint.new(@round, @game) }
-  @is_hinted = true
+  @attempt.hint = match @attempt.hint {
+    some(shown) => shown.in_full()
+    none => Hint.new(@standing.round.value, @attempt.game)
+  }
+
+  @standing.is_hinted = true
 }
 
 // The word that says why this attempt can't win a level.
 pub fn App.handicap(self) -> Str? {
-  if @is_practice { "Practice" } else if @is_hinted { "Hinted" } else { none }
+  if @attempt.is_practice { "Practice" } else if @standing.is_hinted { "Hinted" } else { none }
 }
 
 pub fn App.press_arrow(edit self) {
-  claim @screen == old @screen and @notice == :dead_arrow
+  claim @attempt.screen == old @attempt.screen and @attempt.notice == :dead_arrow
 
-  @notice = :dead_arrow
+  @attempt.notice = :dead_arrow
 }
 
 pub fn App.open_help(edit self) {
-  claim (@screen is :help) == (old @screen != :comparison)
+  claim (@attempt.screen is :help) == not (old @attempt).has_ended()
 
-  if @screen is :board { @screen = :help }
+  if @attempt.screen is :board { @attempt.screen = :help }
 }
 
 pub fn App.close_help(edit self) {
-  claim (@screen is :board) == (old @screen != :comparison)
+  claim (@attempt.screen is :board) == not (old @attempt).has_ended()
 
-  if @screen is :help { @screen = :board }
+  if @attempt.screen is :help { @attempt.screen = :board }
 }
 
 pub fn App.give_up(edit self) {
-  claim @screen is :comparison
+  claim @attempt.has_ended()
 
-  if not @game.is_won() { @hindsight = look_back(@round, @game) }
-  @screen = :comparison
+  if @attempt.screen is :comparison(_) { return }
+  hindsight = look_back(@standing.round.value, @attempt.game)
+  @attempt.screen = :comparison(Comparison { hindsight })
+  @standing.has_shown_solution = true
 }
 
 pub fn App.swap_panel(edit self) {
-  if @hindsight is not none { @shows_from_there = not @shows_from_there }
-}
-
-fn App.standing(self) -> Standing {
-  Standing {
-    round: Frozen.of(@round),
-    has_shown_solution: @is_practice or @screen is :comparison,
-    is_hinted: @is_hinted,
-    next_level: @next_level,
-  }
-}
-
-// A new attempt at a round that has been played.
-fn App.resume(standing: Standing, earlier: [Standing], later: [Standing]) -> App {
-  spec run = earlier + [standing] + later
-  proved require every at in 1..run.size { run[at - 1].leads_to(run[at].round) }
-
-  App {
-    ..App.new(standing.round.value),
-    is_practice: standing.has_shown_solution,
-    is_hinted: standing.is_hinted,
-    next_level: standing.next_level,
-    earlier,
-    later,
+  if edit @attempt.screen is :comparison(shown) and shown.hindsight is not none {
+    shown.shows_from_there = not shown.shows_from_there
   }
 }
 
 // The orders go back on the shelves along with the presses, so starting again refunds nothing.
 pub fn App.restart(edit self) {
-  claim @is_at_start() and @is_practice == (old self).has_shown_solution()
+  claim @is_at_start() and @attempt.is_practice == old @standing.has_shown_solution
 
-  self = App.resume(@standing(), @earlier, @later)
+  @attempt = Attempt.new(@standing)
 }
 
 pub fn App.next_round(edit self) {
   // No caller can go on without ending the attempt, which brings up the comparison.
-  proved require @screen is :comparison
+  proved require @attempt.has_ended()
   claim never panics
-  claim @is_at_start() and @round.number == (old @round.number + 1) % (1 << 32)
-  claim @round.level == old @next_level
+  claim @is_at_start() and @standing.round.number == (old @standing.round.number + 1) % (1 << 32)
+  claim @standing.round.level == old @standing.next_level
 
   // A round that was left by going back is as it was left. Any other is new.
   claim @place() == (old self).place() + 1
   claim if (old @later).is_empty() {
-    not @is_practice and not @is_hinted
+    not @attempt.is_practice and not @standing.is_hinted
   } else {
     identical(@run(), (old self).run())
   }
 
-  earlier = @earlier + [@standing()]
-  self = if @later.first() is some(next) {
-    App.resume(next, earlier, @later[1..])
+  next = if @later.is_empty() {
+    Standing.new(Round.new(@standing.round.number +% 1, @standing.next_level))
   } else {
-    App { ..App.new(Round.new(@round.number +% 1, @next_level)), earlier }
+    @later.remove(0)
   }
+
+  @earlier.push(replace(edit @standing, next))
+  @attempt = Attempt.new(@standing)
 }
 
 // Drops the attempt without ending it, so a round that's undecided stays so.
@@ -306,12 +332,13 @@ pub fn App.go_back(edit self) {
   claim if (old self).place() == 0 {
     identical(self, old self)
   } else {
-    @place() == (old self).place() - 1 and @is_at_start() and @is_practice
+    @place() == (old self).place() - 1 and @is_at_start() and @attempt.is_practice
   }
 
   // It's the very round that was played.
-  claim identical(@round, (old self).run()[@place()].round.value)
+  claim identical(@standing.round, (old self).run()[@place()].round)
 
-  previous = @earlier.last() else return
-  self = App.resume(previous, @earlier[..@earlier.size - 1], [@standing()] + @later)
+  previous = @earlier.pop() else return
+  @later.insert(0, replace(edit @standing, previous))
+  @attempt = Attempt.new(@standing)
 }

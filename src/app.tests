@@ -7,7 +7,7 @@ import ./round { Level }
 
 fn check_promise(edit app: App, level: Int) {
   bottom_row = screen_after(edit app, "").lines()[23]
-  tab = if app.game.is_won() { "" } else { "Tab from there  " }
+  tab = if app.attempt.game.is_won() { "" } else { "Tab from there  " }
   expect bottom_row.trim()
     == "Space next round (level {level})  {tab}^R play this one again  ^Q quit"
 }
@@ -28,10 +28,12 @@ test "a win goes up a level" {
 test "each win goes up a level until the top, and a loss doesn't" {
   var app = new_run(u32.max_value())
   _ = type_into(edit app, "{give_up} ")
-  expect app.round.level == 1 and app.round.number == 0 and app.screen is :board
+  expect app.standing.round.level == 1
+    and app.standing.round.number == 0
+    and app.attempt.screen is :board
   for level in [2, 3, 4, 5, 5] {
-    _ = type_into(edit app, "{terminal_bytes(app.round.solution)} ")
-    expect app.round.level == level and app.game == app.round.start
+    _ = type_into(edit app, "{terminal_bytes(app.standing.round.solution)} ")
+    expect app.standing.round.level == level and app.attempt.game == app.standing.round.start
   }
 }
 
@@ -90,13 +92,13 @@ test "practice fits on 80 by 24 in the round with the longest number" {
 type Dither = nearly_win | read_help | press_arrow | take_hint
 type Dithers = List<Dither> where it.size <= 2
 
-data Attempt { dithers: Dithers, is_win: Bool }
-type Attempts = List<Attempt> where 1 <= it.size <= 4
-type Rounds = List<Attempts> where 1 <= it.size <= 3
+data PlannedAttempt { dithers: Dithers, is_win: Bool }
+type PlannedAttempts = List<PlannedAttempt> where 1 <= it.size <= 4
+type Rounds = List<PlannedAttempts> where 1 <= it.size <= 3
 
 // Plays from the stockroom to the comparison.
-fn play(edit app: App, attempt: Attempt, is_practice: Bool) {
-  solution = terminal_bytes(app.round.solution)
+fn play(edit app: App, attempt: PlannedAttempt, is_practice: Bool) {
+  solution = terminal_bytes(app.standing.round.solution)
   for dither in attempt.dithers {
     typed = match dither {
       :nearly_win => solution.trim_suffix("\r")
@@ -190,7 +192,7 @@ test "Ctrl-P does nothing in a window that's too small" {
   var app = new_run(1)
   _ = type_into(edit app, "{give_up} ")
   _ = type_into(edit app, go_back, (79, 24))
-  expect app.round.number == 2
+  expect app.standing.round.number == 2
 }
 
 test "a round that's gone back to is practice, which neither wins a level nor loses one" {
@@ -294,13 +296,13 @@ fn check_run(first: Round, moves: [Move]) {
     was_at = diary.at
     screen = screen_after(edit app, diary.make(move))
     memory = diary.rounds[diary.at]
-    expect app.round == memory.round
+    expect app.standing.round.value == memory.round
     expect screen.contains("Level {memory.round.level}/5   Round {memory.round.number} ")
     expect screen.contains("Known solution") == diary.has_ended
     expect screen.contains("Practice") == diary.is_practice
     expect screen.contains("Hinted") == (memory.had_hint and not diary.is_practice)
     if diary.at != was_at {
-      expect app.game == memory.round.start and not screen.contains("Hint:")
+      expect app.attempt.game == memory.round.start and not screen.contains("Hint:")
     }
 
     if diary.has_ended and memory.verdict is some(level) { check_promise(edit app, level) }

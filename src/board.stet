@@ -1,7 +1,7 @@
 // Draws a game in progress: the orders, the shelves, the search and the keyboard.
 import extra/term_ui as ui
 import extra/tui { Run, Style }
-import ./app { App, Notice }
+import ./app { App, Attempt, Notice }
 import ./game { Game, Refusal }
 import ./hints { Hint }
 import ./keyboard { Letter, keycap, max_presses }
@@ -13,33 +13,35 @@ import ./wording { key_names, lost_at }
 const key_rows = ["qwertyuiop", "asdfghjkl", "zxcvbnm"]
 
 pub fn show(app: App) {
+  game = app.attempt.game
   title = if app.handicap() is some(word) { "Stockroom ({word})" } else { "Stockroom" }
   ui.row(() => {
     ui.panel("Orders", width: :fixed(15), padding: (1, 0), () => orders(app))
     ui.panel(title, width: :fill, padding: (1, 0), () => ui.row(() => {
-      for department in app.game.room.departments {
-        ui.column(width: :fill, () => shelf(app.game, department))
+      for department in game.room.departments {
+        ui.column(width: :fill, () => shelf(game, department))
       }
     }))
   })
 
   ui.column(padding: (2, 0), () => {
-    prompt(app.game)
-    ui.styled_text([status(app)], wraps: false)
-    if app.hint is some(hint) { ui.styled_text(hint_row(app.game, hint)) } else { ui.label("") }
-    for indent, letters in key_rows { key_row(app.game, letters, indent) }
+    prompt(game)
+    ui.styled_text([status(app.attempt)], wraps: false)
+    if app.attempt.hint is some(hint) { ui.styled_text(hint_row(game, hint)) } else { ui.label("") }
+    for indent, letters in key_rows { key_row(game, letters, indent) }
   })
 }
 
 fn orders(app: App) {
-  ui.label("{app.game.room.open_orders().size} to fill", style: styles.heading)
-  for at in app.round.start.room.open_orders() {
-    item = app.game.room.items[at]
+  game = app.attempt.game
+  ui.label("{game.room.open_orders().size} to fill", style: styles.heading)
+  for at in app.standing.round.start.room.open_orders() {
+    item = game.room.items[at]
     if item.status is :fetched {
       ui.styled_text([run("✓ ", styles.good), run(item.name, styles.faded)])
     } else {
       letters = item.name.bytes.map(byte => {
-        works = app.game.keyboard.left(Letter(byte)) > 0
+        works = game.keyboard.left(Letter(byte)) > 0
         run("{Char(byte)}", if works { styles.wanted } else { styles.worn_out })
       })
 
@@ -92,12 +94,12 @@ fn prompt(game: Game) {
   )
 }
 
-fn status(app: App) -> Run {
-  if is_stuck(app.game) {
+fn status(attempt: Attempt) -> Run {
+  if is_stuck(attempt.game) {
     return run("No order can be reached now. ^R starts again, and ^G shows a solution.", styles.bad)
   }
 
-  if app.notice is some(notice) { describe(notice) } else { outlook(app.game) }
+  if attempt.notice is some(notice) { describe(notice) } else { outlook(attempt.game) }
 }
 
 fn describe(notice: Notice) -> Run {

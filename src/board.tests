@@ -82,25 +82,25 @@ test "the stuck notice is on the screen just when the game is stuck" {
   var app = new_run(2, each(1..=top_level))
   for letter in alphabet.chars {
     screen = screen_after(edit app, "{letter}{letter}{letter}{esc}")
-    expect screen.contains("No order can be reached") == is_stuck(app.game)
+    expect screen.contains("No order can be reached") == is_stuck(app.attempt.game)
   }
 
-  expect is_stuck(app.game)
+  expect is_stuck(app.attempt.game)
 }
 
 test "the largest rounds fit on 80 by 24" {
   for number in 0..10 {
     var app = new_run(u32(number), top_level)
     screen = screen_after(edit app, "")
-    expect app.game.room.items.all(item => screen.contains(" {item.name} "))
+    expect app.attempt.game.room.items.all(item => screen.contains(" {item.name} "))
     expect screen.contains("M ●") and screen.contains("quit") and not screen.contains("…")
   }
 }
 
 fn check_keyboard(screen: Str, app: App) {
   for letter in alphabet.bytes {
-    spent = app.game.history.count(key => key == :letter(Letter(letter)))
-    left = app.round.start.keyboard.presses[letter - 'a'] - spent
+    spent = app.attempt.game.history.count(key => key == :letter(Letter(letter)))
+    left = app.standing.round.start.keyboard.presses[letter - 'a'] - spent
     key = "{Char(letter)} {"●".repeat(left)}{"○".repeat(spent)} ".upper_ascii()
     expect screen.replace("\n", " ").contains(key)
   }
@@ -157,14 +157,14 @@ fn check_outlook(frame: tui.Frame, game: Game) {
 
 fn check_board(frame: tui.Frame, app: App) {
   screen = frame.text()
-  game = app.game
+  game = app.attempt.game
   check_keyboard(screen, app)
   check_orders(screen, game)
   check_shelves(screen, game)
 
   place = if game.listing is :department(name) { name.upper_ascii() } else { "everything" }
   expect screen.contains("Search {place}: {game.search.utf8_lossy()}█")
-  if app.notice is none and not game.search.is_empty() and not is_stuck(game) {
+  if app.attempt.notice is none and not game.search.is_empty() and not is_stuck(game) {
     check_outlook(frame, game)
   }
 }
@@ -172,7 +172,7 @@ fn check_board(frame: tui.Frame, app: App) {
 // Plays all but the end of the known solution, and then some keys at random.
 fn check_after_each_key(number: u32, level: Level) {
   var rng = random.new(number), app = new_run(number, level)
-  var pressed = copy app.round.solution[..app.round.solution.size - 1]
+  var pressed = copy app.standing.round.solution[..app.standing.round.solution.size - 1]
   options = keys("{alphabet}<<<<<<>>^^^^")
   for _ in 0..10 { pressed.push(options[rng.below(options.size)]) }
 

@@ -1,7 +1,7 @@
 // Draws the end of a round: the player's presses beside those of the known solution.
 import extra/term_ui as ui
 import extra/tui { Run }
-import ./app { App }
+import ./app { App, Comparison }
 import ./game { Game }
 import ./hindsight { LosingKey }
 import ./keyboard { Key, Letter, alphabet, count_presses }
@@ -79,12 +79,12 @@ fn within(position: Size?, from: Size, to: Size) -> Size? {
 
 // On 80 by 24, 12 orders and the keys after them leave three lines for long rows to go on to. That
 // holds any 73 presses and a losing key, and a dealt keyboard has far fewer.
-pub fn show(app: App, columns: Size) {
-  proved require app.game.follows_from(app.round.start)
+pub fn show(app: App, shown: Comparison, columns: Size) {
+  proved require app.attempt.game.follows_from(app.standing.round.start)
 
-  round = app.round
-  game = app.game
-  losing_key = app.hindsight?.losing_key
+  round = app.standing.round
+  game = app.attempt.game
+  losing_key = shown.hindsight?.losing_key
   played = trips(round.start, game.history, losing_key?.at)
   planned = trips(round.start, round.solution)
   key_columns = columns / 2 - frame_columns - label_columns
@@ -103,7 +103,7 @@ pub fn show(app: App, columns: Size) {
       }
     })
 
-    if app.shows_from_there and app.hindsight is some(seen) {
+    if shown.shows_from_there and shown.hindsight is some(seen) {
       ui.panel("From there", width: :fill, padding: (1, 0), () => {
         for fetch in seen.win { fetch_rows(game.room.items[fetch.order].name, fetch.keys) }
       })

@@ -2,7 +2,9 @@
 import random
 import /test/codes { backspace, esc, give_up, restart }
 import ./app { App }
-import ./helpers/attempts { clumsy_keys, frantic_keys, in_camping, level_5_loss, nearly_lost }
+import ./helpers/attempts {
+  clumsy_keys, frantic_keys, in_camping, level_5_loss, losing_key_at, nearly_lost,
+}
 import ./helpers/reading { ShownRow, Side, letters_in, panel_lines, read_side, write_keys }
 import ./helpers/samples { keys, small_game }
 import ./helpers/typing { new_run, round_1_after, screen_after, terminal_bytes }
@@ -111,7 +113,7 @@ fn expected_side(start: Game, pressed: [Key], losing_at: Size? = none, room: Int
 fn check_comparison(round: Round, pressed: [Key], columns: Int = 80) {
   var app = App.new(round)
   screen = screen_after(edit app, "{terminal_bytes(pressed)}{give_up}", (columns, 24))
-  losing_at = app.hindsight?.losing_key?.at
+  losing_at = losing_key_at(app)
   player = expected_side(round.start, pressed, losing_at, room: columns / 2 - 20)
   known = expected_side(round.start, round.solution)
   expect read_side(screen, :left) == player
@@ -125,7 +127,7 @@ fn check_comparison(round: Round, pressed: [Key], columns: Int = 80) {
 fn check_shown_solution(number: u32, level: Level) {
   var app = new_run(number, level)
   known = read_side(screen_after(edit app, give_up), :right)
-  expect known == expected_side(app.round.start, app.round.solution)
+  expect known == expected_side(app.standing.round.start, app.standing.round.solution)
 
   copied = known.rows.map(row => "{row.typed}\r").join("")
   screen = screen_after(edit app, "{restart}{copied}")

@@ -3,11 +3,11 @@ import /test/codes { esc, give_up, hint, restart }
 import ./app { App }
 import ./helpers/attempts {
   clumsy_keys, frantic_keys, in_camping, level_5_loss, long_search, long_search_for_starch,
-  stray_searches,
+  losing_key_at, stray_searches,
 }
 import ./helpers/reading { ShownRow, letters_in, panel_lines, read_hint, read_side, write_keys }
 import ./helpers/typing { new_run, screen_after, terminal_bytes, type_into }
-import ./round { Level }
+import ./round { Level, Round }
 
 test "Tab swaps just the right-hand panel, and each comparison opens on the known solution" {
   var app = new_run(4)
@@ -23,7 +23,7 @@ test "Tab swaps just the right-hand panel, and each comparison opens on the know
 
 test "after a win, Tab does nothing" {
   var app = new_run(1)
-  won = screen_after(edit app, terminal_bytes(app.round.solution))
+  won = screen_after(edit app, terminal_bytes(app.standing.round.solution))
   expect screen_after(edit app, "\t") == won and not won.contains("Tab from there")
 }
 
@@ -39,12 +39,12 @@ fn from_there(edit app: App, typed: Str) -> List<ShownRow> {
 fn check_rows_win(edit app: App, before: Str, rows: [ShownRow]) {
   _ = type_into(edit app, "{restart}{before}")
   for row in rows {
-    expect app.screen is :board and row.presses == letters_in(row.typed).size
+    expect app.attempt.screen is :board and row.presses == letters_in(row.typed).size
     _ = type_into(edit app, "{row.typed}\r")
-    expect app.notice == :fetched(row.name)
+    expect app.attempt.notice == :fetched(row.name)
   }
 
-  expect app.game.is_won()
+  expect app.attempt.game.is_won()
 }
 
 test "\"From there\" wins from just before the losing key, or from where the player gave up" {
@@ -72,14 +72,15 @@ test "\"From there\" starts from the search and the list as they were" {
 
 test "\"From there\" wins after any attempt" (number: u32, level: Level, is_frantic: Bool) {
   set_time_limit(120s)
-  var app = new_run(number, level)
-  pressed = if is_frantic { frantic_keys(app.round) } else { clumsy_keys(app.round) }
+  round = Round.new(number, level)
+  var app = App.new(round)
+  pressed = if is_frantic { frantic_keys(round) } else { clumsy_keys(round) }
   _ = type_into(edit app, terminal_bytes(pressed))
-  if app.game.is_won() { return }
+  if app.attempt.game.is_won() { return }
 
   rows = from_there(edit app, "")
-  history = copy app.game.history
-  safe = app.hindsight?.losing_key?.at else history.size
+  history = copy app.attempt.game.history
+  safe = losing_key_at(app) else history.size
   check_rows_win(edit app, terminal_bytes(history[..safe]), rows)
 }
 

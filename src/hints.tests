@@ -18,11 +18,12 @@ fn hint_after(edit app: App, typed: Str) -> Text { read_hint(screen_after(edit a
 test "a hint names an order and then its keys, and costs the level but no press" {
   var app = new_run(3)
   expect not screen_after(edit app, nearly_lost).contains("Hint")
-  before = copy app.game
-  expect hint_after(edit app, hint) == "Hint: fetch the lantern next." and app.game == before
+  before = copy app.attempt.game
+  expect hint_after(edit app, hint) == "Hint: fetch the lantern next."
+    and app.attempt.game == before
   expect screen_after(edit app, "").contains(each("Stockroom (Hinted)", "Presses 7 ", ": r█"))
   expect hint_after(edit app, hint) == "Hint: lantern: n Enter"
-  expect hint_after(edit app, hint) == "Hint: lantern: n Enter" and app.game == before
+  expect hint_after(edit app, hint) == "Hint: lantern: n Enter" and app.attempt.game == before
   expect hint_after(edit app, "n") == "Hint: lantern: Enter"
   expect hint_after(edit app, "\r") == ""
 
@@ -101,7 +102,7 @@ test "a hint keeps a search's first letter, even where Esc would win in fewer ke
 
 // Asks twice for each order, and types the keys that are shown, one at a time.
 fn follow_hints(edit app: App) {
-  for _ in copy app.game.room.open_orders() {
+  for _ in copy app.attempt.game.room.open_orders() {
     name = hint_after(edit app, hint).trim_prefix("Hint: fetch the ").trim_suffix(" next.")
     prefix = "Hint: {name}: "
     var shown = hint_after(edit app, hint)
@@ -112,10 +113,10 @@ fn follow_hints(edit app: App) {
       expect read_keys(shown.trim_prefix(prefix)) == to_type[1..]
     }
 
-    expect app.notice == :fetched(name)
+    expect app.attempt.notice == :fetched(name)
   }
 
-  expect app.game.is_won()
+  expect app.attempt.game.is_won()
 }
 
 fn leaves_a_win(start: Game, route: [Key]) -> Bool {
@@ -143,8 +144,8 @@ test "one Esc stands for the Backspaces just where it should" (number: u32, leve
   set_time_limit(120s)
   var runs = stray_searches(number, level)
   for edit app in runs {
-    expected = expected_hint(app.game) else continue
-    name = app.game.room.items[expected.order].name
+    expected = expected_hint(app.attempt.game) else continue
+    name = app.attempt.game.room.items[expected.order].name
     expect hint_after(edit app, "{hint}{hint}")
       == "Hint: {name}: {write_keys(terminal_bytes(expected.keys))}"
   }
@@ -171,15 +172,15 @@ test "Ctrl-T does nothing in the help, or in a window that's too small" {
 test "following the hints wins from wherever a win is left" (number: u32, level: Level) {
   set_time_limit(120s)
   var app = new_run(number, level), rng = random.new(number)
-  solution = copy app.round.solution
+  solution = copy app.standing.round.solution
   strays = keys("{alphabet}<>^")
   pressed = solution[..rng.below(solution.size)] + rng.sample(strays, rng.below(4))
   _ = type_into(edit app, terminal_bytes(pressed))
 
   var asker = copy app
   if hint_after(edit asker, hint).contains("no win is left") {
-    history = copy app.game.history
-    :lost(losing) = asker.hint else panic("it has no losing key")
+    history = copy app.attempt.game.history
+    :lost(losing) = asker.attempt.hint else panic("it has no losing key")
     _ = type_into(edit app, "{restart}{terminal_bytes(history[..losing.at])}")
   }
 

@@ -1,7 +1,7 @@
 // What the screen shows, and what each key does.
 import extra/term_ui as ui
 import extra/tui
-import ./app { App }
+import ./app { App, Comparison }
 import ./board
 import ./comparison
 import ./keyboard { Key, Letter, count_presses }
@@ -41,9 +41,9 @@ const controls: List<(Text, Text)> = [
 // This runs again after every key, so it changes the state only inside a handler.
 pub fn show(edit app: App) {
   // Presses are spent only while the stockroom is showing, and the comparison is never skipped.
-  claim before App.press(shown, _) { shown.screen is :board }
-  claim before App.next_round(shown) { shown.screen is :comparison }
-  claim before App.go_back(shown) { shown.screen is not :help }
+  claim before App.press(shown, _) { shown.attempt.screen is :board }
+  claim before App.next_round(shown) { shown.attempt.screen is :comparison(_) }
+  claim before App.go_back(shown) { shown.attempt.screen is not :help }
 
   ui.with_size((columns, rows) => {
     // Presses mustn't be spent on shelves that are partly out of sight.
@@ -51,10 +51,10 @@ pub fn show(edit app: App) {
       ui.text("Make the window at least {min_columns} by {min_rows} to see the stockroom.")
     } else {
       title_bar(app)
-      match app.screen {
+      match app.attempt.screen {
         :help => help_screen(edit app)
         :board => board_screen(edit app)
-        :comparison => comparison_screen(edit app, columns)
+        :comparison(shown) => comparison_screen(edit app, shown, columns)
       }
     }
 
@@ -63,12 +63,13 @@ pub fn show(edit app: App) {
 }
 
 fn title_bar(app: App) {
+  round = app.standing.round
   ui.row(gap: 3, padding: (1, 0), style: tui.Style { color: :green, reverse: true }, () => {
     ui.label("THE LAST GOOD KEYS", style: styles.heading)
-    ui.label("Level {app.round.level}/{top_level}")
-    ui.label("Round {app.round.number}")
+    ui.label("Level {round.level}/{top_level}")
+    ui.label("Round {round.number}")
     ui.spacer()
-    ui.label("Presses {app.game.presses()} (known: {count_presses(app.round.solution)})")
+    ui.label("Presses {app.attempt.game.presses()} (known: {count_presses(round.solution)})")
   })
 }
 
@@ -91,7 +92,7 @@ fn help_screen(edit app: App) {
 }
 
 fn board_screen(edit app: App) {
-  proved require app.screen is :board
+  proved require app.attempt.screen is :board
 
   ui.intercept_keys(event => {
     if event is :key(:up | :down | :left | :right, _) {
@@ -127,18 +128,18 @@ fn board_screen(edit app: App) {
 }
 
 // No letter does anything here, and nor does Enter, so one key too many can't skip the comparison.
-fn comparison_screen(edit app: App, columns: Size) {
-  proved require app.screen is :comparison
+fn comparison_screen(edit app: App, shown: Comparison, columns: Size) {
+  proved require app.attempt.screen is :comparison(_)
 
-  comparison.show(app, columns)
-  next_round = "next round (level {app.next_level})"
+  comparison.show(app, shown, columns)
+  next_round = "next round (level {app.standing.next_level})"
   var keys: List<(Str, Str)> = [
     ("Space", next_round),
     ("^R", "play this one again"),
     ("^Q", "quit"),
   ]
-  if app.hindsight is not none {
-    keys.insert(1, ("Tab", if app.shows_from_there { "solution" } else { "from there" }))
+  if shown.hindsight is not none {
+    keys.insert(1, ("Tab", if shown.shows_from_there { "solution" } else { "from there" }))
   }
 
   key_help(keys)

@@ -29,13 +29,13 @@ test "each letter, small or capital, wears its own key" {
   letters = each(alphabet, alphabet.upper_ascii())
   var app = new_run(1)
   _ = type_into(edit app, letters[at..=at])
-  expect app.game.history == [Key.letter(Letter('a' + at))]
+  expect app.attempt.game.history == [Key.letter(Letter('a' + at))]
 }
 
 test "arrows, digits, other alphabets and pastes don't reach the search" {
   var app = new_run(1)
   _ = type_into(edit app, "{up_arrow}{left_arrow}7 -éš{ctrl_a}{paste_start}seeds\r{paste_end}")
-  expect app.game == app.round.start
+  expect app.attempt.game == app.standing.round.start
 }
 
 test "Ctrl-R puts back the orders along with the presses" {
@@ -45,7 +45,7 @@ test "Ctrl-R puts back the orders along with the presses" {
 test "a window that's too small spends no presses" {
   var app = new_run(1)
   expect screen_after(edit app, "e", each((79, 24), (80, 23))).contains("at least 80 by 24")
-  expect app.game.presses() == 0
+  expect app.attempt.game.presses() == 0
 }
 
 test "a screen of any size can be drawn" (columns: u8, rows: u8) {
@@ -58,17 +58,17 @@ type Actions = List<Action> where it.size <= 30
 
 // What README.md says that a key does on each screen. Returns what a terminal sends for it.
 fn act(edit app: App, action: Action) -> Text {
-  screen = app.screen
+  screen = app.attempt.screen
   match action {
     :game(key) => {
       if screen is :board { app.press(key) }
-      if screen is :comparison and key is :open { app.swap_panel() }
+      if screen is :comparison(_) and key is :open { app.swap_panel() }
       if screen is :help and key is :fetch | :back { app.close_help() }
       terminal_bytes([key])
     }
     :solve => {
       var typed = ""
-      for key in copy app.round.solution { typed += act(edit app, :game(key)) }
+      for key in copy app.standing.round.solution { typed += act(edit app, :game(key)) }
       typed
     }
     :arrow => {
@@ -80,7 +80,7 @@ fn act(edit app: App, action: Action) -> Text {
       "?"
     }
     :space => {
-      if screen is :comparison { app.next_round() } else { app.close_help() }
+      if screen is :comparison(_) { app.next_round() } else { app.close_help() }
       " "
     }
     :hint => {

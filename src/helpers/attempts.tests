@@ -65,7 +65,7 @@ pub fn frantic_keys(round: Round) -> List<Key> {
 // the run after each of those.
 pub fn stray_searches(number: u32, level: Level) -> List<App> {
   var app = new_run(number, level), rng = random.new(number), runs = List<App>()
-  solution = copy app.round.solution
+  solution = copy app.standing.round.solution
   _ = type_into(edit app, terminal_bytes(solution[..rng.below(solution.size)]))
   if rng.below(2) == 0 { _ = type_into(edit app, esc) }
 
@@ -76,4 +76,10 @@ pub fn stray_searches(number: u32, level: Level) -> List<App> {
   }
 
   runs
+}
+
+// Where the losing key is in the attempt, if the comparison has one.
+pub fn losing_key_at(app: App) -> Size? {
+  :comparison(shown) = app.attempt.screen else panic("the comparison isn't showing")
+  shown.hindsight?.losing_key?.at
 }
