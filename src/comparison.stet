@@ -24,10 +24,10 @@ spec fn Trip.with_fetch(self) -> [Key] {
 // A game that has replayed some of these keys takes the next one too.
 proof fn next_key_is_accepted(start: Game, game: Game, keys: [Key], at: Int) {
   require 0 <= at < keys.size
-  require start.state().after_all(keys) is not none and start.keyboard.lasts_for(keys)
+  require start.accepts_all(keys)
   require start.state().after_all(keys[..at]) == game.state()
   require game.history == start.history + keys[..at] and game.first_keyboard == start.first_keyboard
-  claim game.accepts(keys[at])
+  claim game.accepts_all([keys[at]])
 
   // If all of the keys are accepted, so are those up to this one.
   in_two_parts(start.state(), keys[..=at], keys[at + 1..])
@@ -36,7 +36,7 @@ proof fn next_key_is_accepted(start: Game, game: Game, keys: [Key], at: Int) {
 // Replays keys that this game has accepted before, to see which order each was spent on.
 // `losing_at` is the position of the losing key.
 fn trips(start: Game, keys: [Key], losing_at: Size? = none) -> List<Trip> {
-  proved require start.state().after_all(keys) is not none and start.keyboard.lasts_for(keys)
+  proved require start.accepts_all(keys)
   claim never panics
 
   // The rows' counts add up to the total.
@@ -60,7 +60,7 @@ fn trips(start: Game, keys: [Key], losing_at: Size? = none) -> List<Trip> {
 
     proof next_key_is_accepted(start, game, keys, at)
     order = game.order_in_reach()
-    game.press(key) catch _ { panic("a key was refused in its replay") }
+    game.follow([key])
     if key is :fetch {
       done.push(Trip { order, keys: keys[from..at], losing_at: within(losing_at, from, at + 1) })
       from = at + 1

@@ -1,5 +1,5 @@
 // One attempt at a round: what each key does to the search, the shelves and the keyboard.
-import ./keyboard { AnyKeys, Key, Keyboard, Letter, count_presses }
+import ./keyboard { AnyKeys, Key, Keyboard, Letter, count_presses, presses_of }
 import ./rules { State }
 import ./stockroom { Item, Listing, Stockroom }
 
@@ -73,6 +73,11 @@ pub spec fn Game.state(self) -> State { State { room: @room, listing: @listing, 
 
 pub spec fn Game.accepts(self, key: Key) -> Bool {
   if key is :letter(letter) { @keyboard.left(letter) > 0 } else { @state().after(key) is not none }
+}
+
+// Whether the game would take all of these keys, one after another.
+pub spec fn Game.accepts_all(self, keys: [Key]) -> Bool {
+  @state().after_all(keys) is not none and @keyboard.lasts_for(keys)
 }
 
 // Whether this is the game that `start` becomes when the keys in the history are pressed.
@@ -187,7 +192,7 @@ pub fn Game.press(edit self, key: Key) {
 // Stops at the first key that's refused.
 pub fn Game.press_all(edit self, keys: [Key]) {
   spec before = (old self).state()
-  claim succeeds == (before.after_all(keys) is not none and (old @keyboard).lasts_for(keys))
+  claim succeeds == (old self).accepts_all(keys)
   claim if succeeds {
     before.after_all(keys) == @state() and @history == old @history + keys
   }
@@ -201,6 +206,24 @@ pub fn Game.press_all(edit self, keys: [Key]) {
     proof rules.in_two_parts(before, keys[..=at], keys[at + 1..])
     @press(key)
   }
+}
+
+// Presses keys that are known to be accepted, such as a route or an attempt's history.
+pub fn Game.follow(edit self, keys: [Key]) {
+  proved require @accepts_all(keys)
+  claim never panics
+  claim (old self).state().after_all(keys) == @state()
+  claim every letter: Letter {
+    @keyboard.left(letter) == (old @keyboard).left(letter) - presses_of(letter, keys)
+  }
+
+  claim every first: Game {
+    if (old self).follows_from(first) { @follows_from(first) }
+  } by {
+    rules.in_two_parts(first.state(), old @history, keys)
+  }
+
+  @press_all(keys) catch _ { panic("a key was refused") }
 }
 
 // The position of the item that the fetch key would fetch now.

@@ -49,7 +49,7 @@ pub fn look_back(round: Round, game: Game) -> Hindsight {
   var safe = 0, lost = history.size
   proof wins_carry_over(round.start, history, game)
   proof wins_by(round.start, history[..0], AnyKeys { keys: round.solution })
-  prove every size in 0..=history.size { takes(round.start, history[..size]) } by {
+  prove every size in 0..=history.size { round.start.accepts_all(history[..size]) } by {
     in_two_parts(round.start.state(), history[..size], history[size..])
   }
 
@@ -67,17 +67,13 @@ pub fn look_back(round: Round, game: Game) -> Hindsight {
   Hindsight { losing_key: LosingKey { key: history[safe], at: safe, presses }, win }
 }
 
-spec fn takes(start: Game, keys: [Key]) -> Bool {
-  start.state().after_all(keys) is not none and start.keyboard.lasts_for(keys)
-}
-
 fn find_win_after(round: Round, keys: [Key]) -> List<Fetch>? {
-  proved require takes(round.start, keys)
+  proved require round.start.accepts_all(keys)
   claim (result is not none) == round.start.can_win_after(keys)
   claim if result is some(win) { is_win_after(round.start, keys, win) }
 
   var game = copy round.start
-  game.press_all(keys) catch _ { panic("a key was refused in its replay") }
+  game.follow(keys)
   proof wins_carry_over(round.start, keys, game)
   find_win(game)
 }

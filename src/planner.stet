@@ -2,7 +2,7 @@
 import random { Rng }
 import ./game { Game }
 import ./keyboard { Key, Keyboard, count_presses, max_presses }
-import ./routes { follow, routes_to }
+import ./routes { routes_to }
 import ./rules { State, with_fetched }
 import ./stockroom { Item, Stockroom }
 
@@ -93,7 +93,7 @@ fn fill(edit rng: Rng, start: Game, orders: [Size], opens_first: Bool) -> Game? 
     route = try choices.min_by(route => effort(copy game.history + route))
     spec before = game
     prove before.state().is_route(route, order)
-    follow(edit game, route)
+    game.follow(route)
     prove game.room == with_fetched(before.room, order)
     waiting.retain(at => at != order)
   }

@@ -4,7 +4,7 @@ import ./catalog { deal_stockroom }
 import ./game { Game }
 import ./keyboard { Key, Keyboard, Letter, Presses, count_presses, max_presses, presses_of }
 import ./planner { plan_solution }
-import ./routes { follow, routes_to }
+import ./routes { routes_to }
 import ./stockroom { Stockroom }
 
 pub const top_level = 5
@@ -127,7 +127,7 @@ fn punishes_haste(start: Game) -> Bool {
   while not game.is_won() {
     choices = game.room.open_orders().flat_map(order => routes_to(game, order))
     cheapest = choices.min_by(route => count_presses(route)) else return true
-    follow(edit game, cheapest)
+    game.follow(cheapest)
   }
 
   false

@@ -294,24 +294,6 @@ pub fn routes_to(game: Game, order: Size) -> List<List<Key>> {
   routes
 }
 
-// Presses the keys of a route that `routes_to` has just found for this game.
-pub fn follow(edit game: Game, route: [Key]) {
-  proved require game.state().after_all(route) is not none and game.keyboard.lasts_for(route)
-  claim never panics
-  claim (old game).state().after_all(route) == game.state()
-  claim every letter: Letter {
-    game.keyboard.left(letter) == (old game.keyboard).left(letter) - presses_of(letter, route)
-  }
-
-  claim every first: Game {
-    if (old game).follows_from(first) { game.follows_from(first) }
-  } by {
-    in_two_parts(first.state(), old game.history, route)
-  }
-
-  game.press_all(route) catch _ { panic("a route was refused") }
-}
-
 // Whether the game would take all of these keys, and something would leave its shelf.
 pub spec fn fills_an_order(game: Game, keys: [Key]) -> Bool {
   game.keyboard.lasts_for(keys)

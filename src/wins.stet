@@ -2,7 +2,7 @@
 import ./game { Game, wins_by }
 import ./keyboard { AnyKeys, Key, Letter, presses_of }
 import ./needs { has_enough_presses }
-import ./routes { can_replace, first_fetch, follow, leads_to, routes_to }
+import ./routes { can_replace, first_fetch, leads_to, routes_to }
 import ./rules { State, in_two_parts }
 
 part proofs/wins
@@ -51,7 +51,7 @@ pub fn find_win(game: Game) -> List<Fetch>? {
 
     keys = clearing_at_once(game, fetch.keys)
     var next = copy game
-    follow(edit next, keys)
+    next.follow(keys)
     proof wins_carry_over(game, fetch.keys, next)
     proof wins_carry_over(game, keys, next)
     if find_win(next) is some(rest) { return [Fetch { order: fetch.order, keys }] + rest }
