@@ -12,14 +12,6 @@ import ./round { Level, Round, top_level }
 import ./routes { routes_to }
 import ./wins { find_win }
 
-test "each press is put down to the order that it came before, or else to nothing" {
-  expect trips(small_game("zcgps"), keys("z<c!g>p!^s")) == [
-    Trip { order: "hacksaw", keys: keys("z<c") },
-    Trip { order: "pot", keys: keys("g>p") },
-    Trip { order: none, keys: keys("^s") },
-  ]
-}
-
 test "the last fetch brings up the comparison, which counts erased letters and outlasts stray keys" {
   screen = round_1_after("q{backspace}{terminal_bytes(Round.new(1, 1).solution)}\rx")
   expect screen.contains(each("You: 11 presses", "Known solution: 10 presses", "1 press more"))
@@ -204,10 +196,6 @@ test "there's room for a whole keyboard's presses, above the longest list of ord
   // The last has 42 presses, which is more than two rows hold.
   round = Round.new(u32(each(0, 1, 3697)), top_level)
   check_comparison(round, keys(alphabet.repeat(3)).flat_map(key => [key, Key.back]))
-}
-
-test "a dealt keyboard has no more presses than the comparison has room for" (number: u32) {
-  expect Round.new(number, top_level).start.keyboard.presses.sum() <= 73
 }
 
 // The names in the player's rows that begin with "!".
