@@ -28,8 +28,8 @@ pub spec fn is_win(game: Game, win: [Fetch]) -> Bool {
   fill_every_order(game.state(), win) and game.wins_with(all_keys(win))
 }
 
-// Each fetch is made from the route with the fewest keys that would still leave a win. So the rest
-// of an answer is also the answer for the game that its first fetch leads to.
+// Each fetch is the first of `next_fetches` that would still leave a win. So the rest of an answer
+// is also the answer for the game that its first fetch leads to.
 pub fn find_win(game: Game) -> List<Fetch>? {
   claim if result is some(win) { is_win(game, win) }
   claim if result is none { not game.is_win_left() }
@@ -44,27 +44,38 @@ pub fn find_win(game: Game) -> List<Fetch>? {
   for tried, fetch in fetches {
     invariant every earlier in fetches[..tried] { not game.can_win_after(earlier.keys) }
 
-    if needs_search and drops_search(fetch.keys, game.search) {
+    if needs_search and ignores_search(fetch.keys, game.search) {
       proof search_is_no_help(game, fetch.keys)
       continue
     }
 
-    keys = clearing_at_once(game, fetch.keys)
     var next = copy game
-    next.follow(keys)
+    next.follow(fetch.keys)
     proof wins_carry_over(game, fetch.keys, next)
-    proof wins_carry_over(game, keys, next)
-    if find_win(next) is some(rest) { return [Fetch { order: fetch.order, keys }] + rest }
+    if find_win(next) is some(rest) { return [fetch] + rest }
   }
 
   none
 }
 
-// Those with the fewest keys come first.
+// The fetches that could come next, in the sequence in which to try them.
+//
+// They're ranked by their routes' keys, before an Esc takes the place of any Backspaces. So the
+// first that leaves a win needn't have the fewest keys: twenty Backspaces, "a" and Enter come
+// before Esc, "ta" and Enter, whose route has twenty-one Backspaces.
 fn next_fetches(game: Game) -> List<Fetch> {
   claim every fetch in result { is_possible(game, fetch) }
 
   // A game that can be won can still be won after one of these.
+  claim if game.is_win_left() and not game.state().is_won() {
+    any fetch in result { game.can_win_after(fetch.keys) }
+  }
+
+  shortest_routes_first(game).map(fetch => with_one_esc(game, fetch))
+}
+
+fn shortest_routes_first(game: Game) -> List<Fetch> {
+  claim every fetch in result { is_possible(game, fetch) }
   claim if game.is_win_left() and not game.state().is_won() {
     any fetch in result { game.can_win_after(fetch.keys) }
   }
@@ -96,29 +107,37 @@ fn next_fetches(game: Game) -> List<Fetch> {
   fetches.sorted_by(fetch => fetch.keys.size)
 }
 
-fn drops_search(keys: [Key], search: [u8]) -> Bool {
-  claim if result { is_dropping(keys, search) }
-
-  keys.first() == :back or erases_search(keys, search)
-}
-
-fn erases_search(keys: [Key], search: [u8]) -> Bool {
-  keys.size >= search.size and keys[..search.size].all(key => key is :erase)
-}
-
-// Has one back key in place of several that erase the whole search, unless that would close a
-// department. It comes after the routes are sorted, so that it doesn't change which one is chosen.
-fn clearing_at_once(game: Game, keys: [Key]) -> List<Key> {
-  claim game.state().after_all(result) == game.state().after_all(keys)
-  claim every letter: Letter { presses_of(letter, result) == presses_of(letter, keys) }
-
-  size = game.search.size
-  if game.listing is not :everything or size < 2 or not erases_search(keys, game.search) {
-    return keys
+// Has one Esc in place of two or more Backspaces that empty the search, unless that would close a
+// department.
+fn with_one_esc(game: Game, fetch: Fetch) -> Fetch {
+  claim result.order == fetch.order
+  claim game.state().after_all(result.keys) == game.state().after_all(fetch.keys)
+  claim every letter: Letter {
+    presses_of(letter, result.keys) == presses_of(letter, fetch.keys)
   }
 
-  proof erasing_all(game.state(), keys[..size])
-  proof in_two_parts(game.state(), keys[..size], keys[size..])
-  proof in_two_parts(game.state(), [Key.back], keys[size..])
-  [Key.back] + keys[size..]
+  claim game.can_win_after(result.keys) == game.can_win_after(fetch.keys)
+
+  size = game.search.size
+  if game.listing is not :everything or size < 2 or leading_backspaces(fetch.keys) < size {
+    return fetch
+  }
+
+  (backspaces, rest) = (fetch.keys[..size], fetch.keys[size..])
+  proof erasing_all(game.state(), backspaces)
+  proof in_two_parts(game.state(), backspaces, rest)
+  proof in_two_parts(game.state(), [Key.back], rest)
+  proof same_move_keeps_win(game, fetch.keys, [Key.back] + rest)
+  Fetch { order: fetch.order, keys: [Key.back] + rest }
+}
+
+// Whether these keys begin by clearing the search, and so make no use of its letters.
+fn ignores_search(keys: [Key], search: [u8]) -> Bool {
+  claim if result { begins_by_clearing(keys, search) }
+
+  keys.first() == :back or leading_backspaces(keys) >= search.size
+}
+
+fn leading_backspaces(keys: [Key]) -> Size {
+  keys.find_where(key => key is not :erase) else keys.size
 }

@@ -7,7 +7,7 @@ spec fn is_possible(game: Game, fetch: Fetch) -> Bool {
     and game.keyboard.lasts_for(fetch.keys)
 }
 
-spec fn is_dropping(keys: [Key], search: [u8]) -> Bool {
+spec fn begins_by_clearing(keys: [Key], search: [u8]) -> Bool {
   keys.first() == :back
     or keys.size >= search.size and every key in keys[..search.size] { key is :erase }
 }
@@ -43,6 +43,20 @@ proof fn route_keeps_win(game: Game, keys: [Key], size: Int, route: [Key]) {
   wins_by(game, route, AnyKeys { keys: rest })
 }
 
+// Keys that lead to the same place with the same presses leave the same wins.
+proof fn same_move_keeps_win(game: Game, keys: [Key], others: [Key]) {
+  require game.state().after_all(others) == game.state().after_all(keys)
+  require every letter: Letter { presses_of(letter, others) == presses_of(letter, keys) }
+  claim game.can_win_after(others) == game.can_win_after(keys)
+
+  prove every rest: AnyKeys {
+    game.wins_with(others + rest.keys) == game.wins_with(keys + rest.keys)
+  } by {
+    in_two_parts(game.state(), keys, rest.keys)
+    in_two_parts(game.state(), others, rest.keys)
+  }
+}
+
 proof fn erasing_all(start: State, keys: [Key]) {
   require every key in keys { key is :erase }
   claim start.after_all(keys)
@@ -51,9 +65,9 @@ proof fn erasing_all(start: State, keys: [Key]) {
   if not keys.is_empty() { erasing_all(start, keys[..keys.size - 1]) }
 }
 
-// Keys that begin by dropping the search do the same whether it's there or not.
+// Keys that begin by clearing the search do the same whether it's there or not.
 proof fn search_is_no_help(game: Game, keys: [Key]) {
-  require is_dropping(keys, game.search)
+  require begins_by_clearing(keys, game.search)
 
   spec cleared = State { room: game.room, listing: game.listing }
 
