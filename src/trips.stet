@@ -31,6 +31,7 @@ pub fn split_into_trips(start: Game, keys: [Key], losing_at: Size? = none) -> Li
 
   var game = start, done = List<Trip>(), from = 0
   for at, key in keys {
+    // The game is where the keys so far have led.
     invariant start.state().after_all(keys[..at]) == game.state()
 
     // These say how worn the keyboard is.
