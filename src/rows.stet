@@ -16,19 +16,14 @@ pub data Row {
 pub fn Row.for_trip(trip: Trip, columns: Int, losing_at: Size? = none) -> Row {
   in_full = keys_to_show(trip, losing_at, is_usually_shown)
   is_shortened = width_of(in_full) > columns
-  shown = if is_shortened {
-    keys_to_show(trip, losing_at, key => key is :letter(_))
+  lines: List<List<Key>> = if is_shortened {
+    into_lines(keys_to_show(trip, losing_at, key => key is :letter(_)), columns)
   } else {
-    in_full
+    [in_full]
   }
 
-  Row {
-    order: trip.order,
-    presses: count_presses(trip.keys),
-    lines: into_lines(shown, columns),
-    has_losing_key: trip.has(losing_at),
-    is_shortened,
-  }
+  presses = count_presses(trip.keys)
+  Row { order: trip.order, presses, lines, has_losing_key: trip.has(losing_at), is_shortened }
 }
 
 // These keys are there to be typed, so they're never shortened. They wrap as they're drawn.

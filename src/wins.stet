@@ -71,7 +71,10 @@ fn next_fetches(game: Game) -> List<Fetch> {
     any fetch in result { game.can_win_after(fetch.keys) }
   }
 
-  shortest_routes_first(game).map(fetch => with_one_esc(game, fetch))
+  // Esc would close a department, and saves nothing if the search has just one letter.
+  fetches = shortest_routes_first(game)
+  if game.listing is not :everything or game.search.size < 2 { return fetches }
+  fetches.map(fetch => with_one_esc(game, fetch))
 }
 
 fn shortest_routes_first(game: Game) -> List<Fetch> {
@@ -107,9 +110,9 @@ fn shortest_routes_first(game: Game) -> List<Fetch> {
   fetches.sorted_by(fetch => fetch.keys.size)
 }
 
-// Has one Esc in place of two or more Backspaces that empty the search, unless that would close a
-// department.
+// Has one Esc in place of Backspaces that empty the search.
 fn with_one_esc(game: Game, fetch: Fetch) -> Fetch {
+  proved require game.listing is :everything
   claim result.order == fetch.order
   claim game.state().after_all(result.keys) == game.state().after_all(fetch.keys)
   claim every letter: Letter {
@@ -119,9 +122,7 @@ fn with_one_esc(game: Game, fetch: Fetch) -> Fetch {
   claim game.can_win_after(result.keys) == game.can_win_after(fetch.keys)
 
   size = game.search.size
-  if game.listing is not :everything or size < 2 or leading_backspaces(fetch.keys) < size {
-    return fetch
-  }
+  if leading_backspaces(fetch.keys) < size { return fetch }
 
   (backspaces, rest) = (fetch.keys[..size], fetch.keys[size..])
   proof erasing_all(game.state(), backspaces)
