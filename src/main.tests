@@ -5,6 +5,7 @@ import unix { FakeTerminal }
 import extra/tui
 import /test/codes { ctrl_c, esc, left_arrow, quit, restart }
 import ./helpers/attempts { in_camping }
+import ./helpers/reading { read_keys }
 import ./helpers/typing { terminal_bytes }
 
 with Env = FakeEnv.new(),
@@ -115,4 +116,25 @@ test "after an arrow that arrived in parts, Ctrl-R gets the round back at no cos
   Stdin.after(1s + 80ms, "[D")
   Stdin.after(2s, "{restart}{terminal_bytes(Round.new(7, 1).solution)}")
   expect last_screen().contains("next round (level 2)")
+}
+
+const readme: Str = embed "../README.md"
+
+// The keys in the first column of the table in README.md's example.
+fn example_keys() -> Text {
+  (_, some(rest)) =
+    readme.cut_text("| Keys | What happens |\n|-|-|\n") else panic("there's no table")
+  rows = rest.cut_text("\n\n").0.lines()
+  shown = rows.map(row => row.trim_prefix("| ").cut_text(" |").0.replace("`", ""))
+  shown.map(cell => read_keys(cell.replace(" Backspace", "←"))).join("")
+}
+
+test "README.md's example runs as it's shown" {
+  run_as_written()
+  expect readme.contains("\ntmp/main 1\n")
+  Env.arguments = ["1"]
+  (typed, title) = each((" ", "╭ Orders "), (" {example_keys()}", "╭ You: "))
+  Stdin.after(1s, typed)
+  screen = last_screen()
+  expect screen.contains(title) and readme.contains("```\n{screen.trim_end()}\n```")
 }
