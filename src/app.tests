@@ -228,7 +228,7 @@ type Moves = List<Move> where it.size <= 30
 // What a player could note down about a round. `verdict` is the next level, once that's decided.
 data Memory { round: Round, had_hint: Bool = false, verdict: Int? = none }
 
-// A plain model of a run, from the words of NOTES.md.
+// A plain model of a run, from the words of README.md.
 data Diary {
   rounds: List<Memory>,
   at: Size = 0,

@@ -39,7 +39,7 @@ pub type Round {
   // these keys.
   claim @start.state().is_won_by(@solution) and @start.keyboard.lasts_for(@solution)
 
-  // These limits come from NOTES.md and not from `difficulty_of`, so that a slip there is caught.
+  // These limits come from README.md and not from `difficulty_of`, so that a slip there is caught.
   claim spare_presses(@start.keyboard, @solution) <= [6, 5, 3, 3, 2][@level - 1]
 
 spec fn needed_presses(letter: Letter, solution: [Key]) -> Int {
